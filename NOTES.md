@@ -1,0 +1,24 @@
+# Notes
+
+## Open questions
+SPEC.md leaves these open. Each has the answer that the program gives today.
+
+- **Does rain on the day of the treatment count?** No. A daily reading can't say whether it fell
+  before the sprayer went through. For the same reason, rain on the day of sowing doesn't count.
+- **What if no label condition covers a product, crop and soil?** The sowing doesn't pass, however
+  old the treatment is. A crop that needs no wait takes a row with 0 months and 0 mm.
+- **When a joined field is split again, which part gets which history?** The records have no map, so
+  every new part inherits all of it, even a part that takes an old name back.
+- **Which soil counts, if ground was recorded as one soil before a change and another after it?**
+  Both.
+- **When does a month from the 31st end, if the next month is shorter?** On that month's last day.
+- **Can a farm have several rain gauges, or a label several rates?** No. One rain record covers the
+  farm, and a product whose wait depends on its rate takes a name for each rate.
+
+## Rules that must always hold
+1. Rain that fell before a treatment never counts toward its wait.
+2. A missing reading never counts as rain, and no day's rain counts twice.
+3. A joined field inherits every restriction on its parts, and so does each part of a split field.
+4. A sowing passes only when all applicable conditions are met, both the months and the rain.
+5. A sowing never passes because a label is missing or a name is misspelled.
+6. The days and millimeters that I'm told to wait for are enough, and no more than I need.
