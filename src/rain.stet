@@ -1,0 +1,83 @@
+// The farm's rain record, and how much of it counts toward a wait.
+import time { Date }
+
+// Three places hold a hundredth of an inch, 0.254 mm, exactly.
+pub type Millimeters = Decimal(3)
+
+// The wettest day on record had 1,825 mm. The limit keeps out codes such as 9999, which some
+// weather stations write for a missing reading.
+pub type DailyRain = Millimeters where 0 <= it <= 2000
+
+pub data Reading { date: Date, rain: DailyRain }
+
+// A day whose reading is missing has no entry.
+pub type RainRecord { pub readonly readings: List<Reading> }
+  // The readings are in date order, and no day has two.
+  claim every i in 0..@readings.size {
+    every j in 0..i { @readings[j].date < @readings[i].date }
+  }
+
+pub fn RainRecord.new() -> RainRecord {
+  claim result.readings.is_empty()
+
+  RainRecord { readings: [] }
+}
+
+// Returns false, and adds nothing, unless the reading is for a later day than all the others.
+pub fn RainRecord.add(edit self, reading: Reading) -> Bool {
+  claim result == every earlier in old @readings { earlier.date < reading.date }
+  claim @readings == if result { old @readings + [reading] } else { old @readings }
+
+  if @readings.last() is some(last) and last.date >= reading.date { return false }
+  @readings.push(reading)
+  true
+}
+
+// The rain that counts toward a wait, in thousandths of a millimeter.
+pub spec fn counted_rain(readings: [Reading], treated: Date, sown: Date) -> Int {
+  readings.sum(reading => if treated < reading.date < sown { reading.rain.units } else { 0 })
+}
+
+// Leaves out both days, since their rain may have fallen before the treatment or after the sowing.
+pub fn RainRecord.rain_between(self, treated: Date, sown: Date) -> Millimeters {
+  claim result.units == counted_rain(@readings, treated, sown)
+
+  @readings.sum(reading => if treated < reading.date < sown {
+    reading.rain
+  } else {
+    Millimeters(0)
+  })
+}
+
+// The days of a wait that have no reading: the gaps in the record, and those after its end.
+pub data UnreadDays { missing: Int, after_record: Int }
+
+pub fn RainRecord.unread_between(self, treated: Date, sown: Date) -> UnreadDays {
+  days = max(time.days_between(treated, sown) - 1, 0)
+  last = @readings.last() else return UnreadDays { missing: days, after_record: 0 }
+  days_in_record = time.days_between(treated, last.date).clamp(0, days)
+  days_read = @readings.count(reading => treated < reading.date < sown)
+  UnreadDays { missing: days_in_record - days_read, after_record: days - days_in_record }
+}
+
+// Whatever fell up to the day of a treatment, its wait is credited with the same rain.
+pub proof fn earlier_rain_never_counts(
+  earlier: [Reading],
+  rest: [Reading],
+  treated: Date,
+  sown: Date,
+) {
+  require every reading in earlier { reading.date <= treated }
+  claim counted_rain(earlier + rest, treated, sown) == counted_rain(rest, treated, sown)
+}
+
+// Losing a reading never adds to the rain that's counted.
+pub proof fn missing_reading_is_not_rain(
+  readings: [Reading],
+  lost: Int,
+  treated: Date,
+  sown: Date,
+) {
+  require 0 <= lost < readings.size
+  claim counted_rain(readings.without(lost), treated, sown) <= counted_rain(readings, treated, sown)
+}
