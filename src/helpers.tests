@@ -1,5 +1,6 @@
 // Short ways to write the values that several modules' tests need.
 import time { Date }
+import ./labels { Condition, Crops, Months, RequiredRain, Soils }
 import ./rain { DailyRain, RainRecord, Reading }
 
 pub fn day(text: Str) -> Date { Date.read(text) else panic("a test's dates are valid") }
@@ -13,4 +14,8 @@ pub fn rain_record(readings: [(Str, DailyRain)]) -> RainRecord {
   }
 
   record
+}
+
+pub fn lingerol(crops: Crops, soils: Soils, months: Months, rain: RequiredRain) -> Condition {
+  Condition { product: "Lingerol", crops, soils, months, rain, line: 2 }
 }

@@ -1,0 +1,90 @@
+// The waiting conditions on product labels: which apply, and how far a sowing is from meeting one.
+import time { Date }
+import ./names { Crop, Product, Soil }
+import ./rain { Millimeters, RainRecord, Reading, counted_rain }
+
+// `other` is a label's "all other crops": those that none of the product's conditions name.
+pub type Crops = named(List<Crop>) | other
+pub type Soils = named(List<Soil>) | any_soil
+pub type Months = Int where it >= 0
+pub type RequiredRain = Millimeters where it >= 0
+
+pub data Condition {
+  product: Product,
+  crops: Crops,
+  soils: Soils,
+  months: Months,
+  rain: RequiredRain,
+  line: Int,
+}
+
+fn Condition.names(self, product: Product, crop: Crop) -> Bool {
+  @product == product and @crops is :named(crops) and crops.has(crop)
+}
+
+// A condition for one soil adds to those for any soil, and doesn't replace them. A crop that the
+// label names for some soils doesn't become an "other crop" on the rest.
+pub fn Condition.applies(
+  self,
+  labels: [Condition],
+  product: Product,
+  crop: Crop,
+  soil: Soil,
+) -> Bool {
+  if @product != product { return false }
+  if @soils is :named(soils) and not soils.has(soil) { return false }
+
+  match @crops {
+    :named(crops) => crops.has(crop)
+    :other => not labels.any(condition => condition.names(product, crop))
+  }
+}
+
+pub spec fn have_months_passed(months: Int, treated: Date, sown: Date) -> Bool {
+  apart = (sown.year - treated.year) * 12 + sown.month - treated.month
+  is_last_day = sown.day == time.month_length(sown.year, sown.month)
+  apart > months or (apart == months and (sown.day >= treated.day or is_last_day))
+}
+
+pub spec fn is_met(condition: Condition, readings: [Reading], treated: Date, sown: Date) -> Bool {
+  have_months_passed(condition.months, treated, sown)
+    and counted_rain(readings, treated, sown) >= condition.rain.units
+}
+
+pub type TimeLeft = served | days(count: Int, ends: Date) | past_year_9999
+
+fn time_left(months: Months, treated: Date, sown: Date) -> TimeLeft {
+  claim (result is :served) == have_months_passed(months, treated, sown)
+
+  // Waiting that many days is enough, and no earlier day would do.
+  claim if result is :days(count, ends) {
+    sown.plus_days(count) == ends
+      and every day: Date { have_months_passed(months, treated, day) == (day >= ends) }
+  }
+
+  claim if result is :past_year_9999 {
+    every day: Date { not have_months_passed(months, treated, day) }
+  }
+
+  ends = treated.plus_months(months) else return :past_year_9999
+  if sown >= ends { :served } else { :days(time.days_between(sown, ends), ends) }
+}
+
+// Where a wait stands on the day of sowing.
+pub data Wait { time_left: TimeLeft, rain_counted: Millimeters, rain_left: Millimeters }
+
+pub fn Wait.is_over(self) -> Bool { @time_left is :served and @rain_left == 0 }
+
+pub fn Condition.wait(self, record: RainRecord, treated: Date, sown: Date) -> Wait {
+  claim result.is_over() == is_met(self, record.readings, treated, sown)
+  claim result.time_left == time_left(@months, treated, sown)
+  claim result.rain_counted.units == counted_rain(record.readings, treated, sown)
+  claim result.rain_left.units == max(@rain.units - result.rain_counted.units, 0)
+
+  rain_counted = record.rain_between(treated, sown)
+  Wait {
+    time_left: time_left(@months, treated, sown),
+    rain_counted,
+    rain_left: max(@rain - rain_counted, 0),
+  }
+}
