@@ -1,0 +1,148 @@
+// Decides whether a sowing passes, from the treatments on its ground.
+import time { Date }
+import ./labels { Condition, Wait, is_met }
+import ./land { Land, PlotId, held_ground_has_a_soil, parts_are_carried }
+import ./names { Crop, Field, Product, Soil }
+import ./rain { RainRecord }
+
+// `plots` has two entries if the field changed on the day of the treatment and kept its name.
+pub data Treatment { date: Date, field: Field, plots: List<PlotId>, product: Product, line: Int }
+pub data Sowing { date: Date, field: Field, plot: PlotId, crop: Crop }
+pub data Farm { land: Land, labels: List<Condition>, rain: RainRecord, treatments: List<Treatment> }
+
+pub data Unmet { condition: Condition, wait: Wait }
+
+// What one treatment holds against a sowing. `unlabeled` has the soils that no condition covers.
+pub data Risk { treatment: Treatment, unmet: List<Unmet>, unlabeled: List<Soil> }
+
+// Whether the crop would go into ground of this soil that had the treatment.
+spec fn Farm.exposes(self, sowing: Sowing, treatment: Treatment, soil: Soil) -> Bool {
+  treatment.date <= sowing.date
+    and any treated in treatment.plots { @land.carries(soil, treated, sowing.plot) }
+}
+
+// Whether the label covers this crop and soil, and every condition that it gives for them is met.
+spec fn Farm.allows(self, sowing: Sowing, treatment: Treatment, soil: Soil) -> Bool {
+  @labels.any(condition => condition.applies(@labels, treatment.product, sowing.crop, soil))
+    and every condition in @labels {
+      if condition.applies(@labels, treatment.product, sowing.crop, soil) {
+        is_met(condition, @rain.readings, treatment.date, sowing.date)
+      }
+    }
+}
+
+spec fn Farm.is_clear_of(self, sowing: Sowing, treatment: Treatment) -> Bool {
+  every soil: Soil {
+    if @exposes(sowing, treatment, soil) { @allows(sowing, treatment, soil) }
+  }
+}
+
+fn Farm.exposed_soils(self, sowing: Sowing, treatment: Treatment) -> List<Soil> {
+  claim every soil: Soil { result.has(soil) == @exposes(sowing, treatment, soil) }
+
+  if treatment.date > sowing.date { return [] }
+  var soils = Set<Soil>()
+  for at, treated in treatment.plots {
+    invariant every soil: Soil {
+      soils.has(soil)
+        == any done in treatment.plots[..at] { @land.carries(soil, done, sowing.plot) }
+    }
+
+    soils.add_all(@land.carried_soils(treated, sowing.plot))
+  }
+
+  soils.keys()
+}
+
+fn Farm.unlabeled_soils(self, product: Product, crop: Crop, soils: [Soil]) -> List<Soil> {
+  soils.filter(
+    soil => not @labels.any(condition => condition.applies(@labels, product, crop, soil))
+  )
+}
+
+fn Farm.unmet_conditions(self, sowing: Sowing, treatment: Treatment, soils: [Soil]) -> List<Unmet> {
+  claim every condition in @labels {
+    if soils.any(soil => condition.applies(@labels, treatment.product, sowing.crop, soil)) {
+      is_met(condition, @rain.readings, treatment.date, sowing.date)
+        or result.any(unmet => unmet.condition == condition)
+    }
+  }
+
+  claim every unmet in result {
+    @labels.has(unmet.condition)
+      and soils.any(soil => unmet.condition.applies(@labels, treatment.product, sowing.crop, soil))
+      and not is_met(unmet.condition, @rain.readings, treatment.date, sowing.date)
+  }
+
+  var found = List<Unmet>()
+  for condition in @labels {
+    if not soils.any(soil => condition.applies(@labels, treatment.product, sowing.crop, soil)) {
+      continue
+    }
+
+    wait = condition.wait(@rain, treatment.date, sowing.date)
+    if not wait.is_over() { found.push(Unmet { condition, wait }) }
+  }
+
+  found
+}
+
+fn Farm.risk(self, sowing: Sowing, treatment: Treatment) -> Risk? {
+  claim (result is none) == @is_clear_of(sowing, treatment)
+  claim if result is some(risk) { risk.treatment == treatment }
+
+  soils = @exposed_soils(sowing, treatment)
+  if soils.is_empty() { return none }
+
+  unmet = @unmet_conditions(sowing, treatment, soils)
+  unlabeled = @unlabeled_soils(treatment.product, sowing.crop, soils)
+  if unmet.is_empty() and unlabeled.is_empty() {
+    none
+  } else {
+    Risk { treatment, unmet, unlabeled }
+  }
+}
+
+// The sowing passes if this is empty.
+pub fn Farm.risks(self, sowing: Sowing) -> List<Risk> {
+  claim result.is_empty() == every treatment in @treatments { @is_clear_of(sowing, treatment) }
+
+  // Every treatment that's responsible is named, and no other.
+  claim every treatment in @treatments {
+    @is_clear_of(sowing, treatment) or result.any(risk => risk.treatment == treatment)
+  }
+
+  claim every risk in result {
+    @treatments.has(risk.treatment) and not @is_clear_of(sowing, risk.treatment)
+  }
+
+  @treatments.filter_map(treatment => @risk(sowing, treatment))
+}
+
+// Joining or splitting fields never clears a sowing that a treatment would have stopped on a part.
+pub proof fn restrictions_are_inherited(
+  farm: Farm,
+  on_whole: Sowing,
+  on_part: Sowing,
+  treatment: Treatment,
+) {
+  require on_whole.plot < farm.land.plots.size
+  require farm.land.plots[on_whole.plot].parts.has(on_part.plot)
+  require on_whole.crop == on_part.crop and on_whole.date == on_part.date
+  claim if not farm.is_clear_of(on_part, treatment) { not farm.is_clear_of(on_whole, treatment) }
+}
+
+// No crop passes on ground that had a product whose label wasn't copied, however long ago it was.
+pub proof fn missing_label_never_passes(
+  farm: Farm,
+  sowing: Sowing,
+  treatment: Treatment,
+  treated: PlotId,
+) {
+  require treatment.plots.has(treated) and farm.land.holds(sowing.plot, treated)
+  require treatment.date <= sowing.date
+  require every condition in farm.labels { condition.product != treatment.product }
+  claim not farm.is_clear_of(sowing, treatment)
+
+  held_ground_has_a_soil(farm.land, treated, sowing.plot)
+}
