@@ -1,0 +1,91 @@
+// Reads the cells of a CSV file that a person keeps, and says where it's wrong.
+import csv
+import time { Date }
+import unicode
+
+pub table Sheet | columns: Str {
+  names         | "kind,name"
+  fields        | "field,soil"
+  changes       | "date,from,to"
+  labels        | "product,crop,soil,months,rain_mm"
+  treatments    | "date,field,product"
+  rain          | "date,mm"
+  plan          | "date,field,crop"
+}
+
+pub fn Sheet.file_name(self) -> Text { "{@name}.csv" }
+
+pub data InputError { sheet: Sheet, line: Int, message: Text }
+
+pub InputError is Shown {
+  fn text(self) -> Text { "{@sheet.file_name()} line {@line}: {@message}" }
+}
+
+// `cells` has each of the sheet's columns, without the spaces around its text.
+pub type Row { sheet: Sheet, pub readonly line: Int, cells: Map<Text, Text> }
+
+// Columns may be in any order, and others, such as a column of notes, are ignored.
+pub fn Sheet.rows(self, text: Str) -> List<Row> {
+  @parse_rows(text) catch csv.ParseError(e) {
+    fail InputError { sheet: self, line: e.line, message: "{e.kind.message()}" }
+  }
+}
+
+fn Sheet.parse_rows(self, text: Str) -> List<Row> {
+  var reader = csv.named_reader(text, ',')
+  reader.rename_columns(name => unicode.name_key(name))
+  positions = @columns.split(',').map(column => {
+    reader.names.find_where(name => name == column) else {
+      message = "there's no \"{column}\" column; the first row needs {@columns}"
+      fail InputError { sheet: self, line: reader.line, message }
+    }
+  })
+
+  var rows = List<Row>()
+  while reader.next() {
+    // A spreadsheet saves an empty row as a line of commas.
+    if reader.row.all(cell => cell.is_blank()) { continue }
+    var cells = Map<Text, Text>()
+    for at in positions { cells[reader.names[at]] = unicode.trim(reader.row[at]) }
+    rows.push(Row { sheet: self, line: reader.line, cells })
+  }
+
+  rows
+}
+
+pub fn Row.error(self, message: Str) -> InputError {
+  InputError { sheet: @sheet, line: @line, message }
+}
+
+pub fn Row.is_blank(self, column: Str) -> Bool { @cells[column].is_empty() }
+
+pub fn Row.text(self, column: Str) -> Text {
+  if @is_blank(column) { fail @error("the \"{column}\" cell is empty") }
+  @cells[column]
+}
+
+// The error for a cell that isn't what its column takes.
+pub fn Row.expected(self, column: Str, wanted: Str) -> InputError {
+  @error("{column} is \"{@cells[column]}\", but should be {wanted}")
+}
+
+pub fn Row.date(self) -> Date {
+  Date.read(@text("date")) else fail @expected("date", "a real date, written like 2026-06-30")
+}
+
+// Reads one name, or several with semicolons between them.
+pub fn Row.names(self, column: Str) -> List<Text> {
+  cell = @text(column)
+  var names = List<Text>(), keys = Set<Text>()
+  for part in cell.split(';') {
+    name = unicode.trim(part)
+    if name.is_empty() or name.chars.any(c => c.is_unsafe_to_print()) {
+      fail @expected(column, "names on one line, with a semicolon between each two")
+    }
+
+    if not keys.add(unicode.name_key(name)) { fail @error("\"{name}\" is listed twice") }
+    names.push(name)
+  }
+
+  names
+}

@@ -1,0 +1,41 @@
+fn only_row(cells: Str) -> Row { Sheet.changes.rows("date,from,to\n{cells}\n")[0] }
+
+fn message_for(text: Str) -> Text {
+  {
+    for row in Sheet.changes.rows(text) { _ = (row.date(), row.names("from")) }
+  } catch e {
+    return "{e}"
+  }
+
+  "accepted"
+}
+
+test "a sheet is read as a spreadsheet saves it" {
+  rows =
+    Sheet.rain.rows("\u{feff}Notes, MM ,Date\r\n,,\r\n\r\n\"hail, then rain\", 4.5 ,2026-06-01\r\n")
+  expect rows.size == 1 and rows[0].line == 4
+  expect rows[0].text("mm") == "4.5" and "{rows[0].date()}" == "2026-06-01"
+}
+
+test "a cell can list several names" {
+  expect only_row("2026-03-01,Long Acre ; Creek,Home").names("from") == ["Long Acre", "Creek"]
+}
+
+test "a mistake is reported with its file and line" {
+  (row, message) = each(
+    ("2026-02-30,A,B", `date is "2026-02-30", but should be a real date, written like 2026-06-30`),
+    ("2026-03-01, ,B", `the "from" cell is empty`),
+    (
+      "2026-03-01,A;,B",
+      `from is "A;", but should be names on one line, with a semicolon between each two`,
+    ),
+    ("2026-03-01,A; a,B", `"a" is listed twice`),
+    ("2026-03-01,\"A,B", "a quote isn't closed"),
+  )
+  expect message_for("date,from,to\n{row}\n") == "changes.csv line 2: {message}"
+}
+
+test "a missing column is refused even if there are no rows" {
+  expect message_for(each("", "from,to\n", "2026-03-01,A,B\n"))
+    == `changes.csv line 1: there's no "date" column; the first row needs date,from,to`
+}
