@@ -19,3 +19,12 @@ pub fn rain_record(readings: [(Str, DailyRain)]) -> RainRecord {
 pub fn lingerol(crops: Crops, soils: Soils, months: Months, rain: RequiredRain) -> Condition {
   Condition { product: "Lingerol", crops, soils, months, rain, line: 2 }
 }
+
+// The name and contents of each file of the farm that README.md shows.
+pub const example_files: [(Str, [u8])] = embed "../example/"
+
+pub fn example_text(file_name: Str) -> Text {
+  (_, contents) =
+    example_files.first_where(file => file.0 == file_name) else panic("the example has every sheet")
+  contents.utf8_lossy()
+}

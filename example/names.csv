@@ -1,0 +1,4 @@
+kind,name
+soil,clay; loam; sand
+crop,wheat; barley; oats; canola; lentils
+product,Lingerol; Duramet; Quickfade

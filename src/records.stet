@@ -1,0 +1,191 @@
+// Turns the farmer's sheets into a Farm and a plan, and refuses whatever can't be trusted.
+import time { Date }
+import unicode
+import ./check { Farm, Sowing, Treatment }
+import ./fields { Change, FieldEntry, Fields, HistoryError }
+import ./labels { Condition, Crops, Months, RequiredRain, Soils }
+import ./names { Crop, Field, Product, Soil }
+import ./rain { DailyRain, Millimeters, RainRecord, Reading }
+import ./sheet { InputError, Row, Sheet }
+
+pub data Records { farm: Farm, plan: List<Sowing> }
+
+// `text_of` gives the contents of a sheet's file.
+pub fn load<E>(text_of: fn(Sheet) -> Text fails E) -> Records {
+  var known = read_names(Sheet.names.rows(text_of(:names)))
+  entries = read_fields(Sheet.fields.rows(text_of(:fields)), edit known)
+  changes = Sheet.changes.rows(text_of(:changes)).map(row => read_change(row, known))
+  history = Fields(entries, changes) catch e { fail explain(e) }
+  farm = Farm {
+    land: history.land,
+    labels: Sheet.labels.rows(text_of(:labels)).map(row => read_condition(row, known)),
+    rain: read_rain(Sheet.rain.rows(text_of(:rain))),
+    treatments: Sheet.treatments.rows(text_of(:treatments))
+      .map(row => read_treatment(row, known, history)),
+  }
+
+  plan = Sheet.plan.rows(text_of(:plan)).map(row => read_sowing(row, known, history))
+  Records { farm, plan }
+}
+
+// What labels.csv writes in place of a list of names.
+const other_crops = "other"
+const any_soil = "any"
+
+table Kind | declared_in: Sheet {
+  field    | :fields
+  soil     | :names
+  crop     | :names
+  product  | :names
+}
+
+// Every name has to be declared. Otherwise a condition for "lentil" would quietly fail to apply to
+// a sowing of "lentils".
+type KnownNames { spellings: Map<(Kind, Text), Text> = Map() }
+
+fn KnownNames.declare(edit self, kind: Kind, row: Row, name: Str) {
+  key = unicode.name_key(name)
+  if kind is :soil | :crop and (key == other_crops or key == any_soil) {
+    fail row.error(
+      "a {kind.name} can't be called \"{name}\", which has its own meaning in labels.csv"
+    )
+  }
+
+  if @spellings.has((kind, key)) { fail row.error("\"{name}\" is listed twice") }
+  @spellings[(kind, key)] = name
+}
+
+// Returns the name as it was declared.
+fn KnownNames.find(self, kind: Kind, row: Row, name: Str) -> Text {
+  @spellings.get((kind, unicode.name_key(name))) else fail row.error(
+    "there's no {kind.name} called \"{name}\" in {kind.declared_in.file_name()}"
+  )
+}
+
+// Reads the one name in the column that's named for its kind.
+fn KnownNames.one(self, kind: Kind, row: Row) -> Text { @find(kind, row, row.text(kind.name)) }
+
+fn KnownNames.several(self, kind: Kind, row: Row, column: Str) -> List<Text> {
+  row.names(column).map(name => @find(kind, row, name))
+}
+
+fn read_names(rows: [Row]) -> KnownNames {
+  var known = KnownNames {}
+  for row in rows {
+    kind = Kind.from_name(row.text("kind").lower_ascii())
+    if kind is not some(found) or found.declared_in != :names {
+      fail row.expected("kind", "soil, crop or product")
+    }
+
+    for name in row.names("name") { known.declare(found, row, name) }
+  }
+
+  known
+}
+
+fn read_soils(row: Row, known: KnownNames) -> List<Soil> {
+  known.several(:soil, row, "soil").map(name => Soil(name))
+}
+
+fn read_fields(rows: [Row], edit known: KnownNames) -> Map<Field, FieldEntry> {
+  var entries = Map<Field, FieldEntry>()
+  for row in rows {
+    soils: List<Soil> = if row.is_blank("soil") { [] } else { read_soils(row, known) }
+    for name in row.names("field") {
+      known.declare(:field, row, name)
+      entries[Field(name)] = FieldEntry { soils, line: row.line }
+    }
+  }
+
+  entries
+}
+
+fn read_change(row: Row, known: KnownNames) -> Change {
+  Change {
+    date: row.date(),
+    from: known.several(:field, row, "from").map(name => Field(name)),
+    to: known.several(:field, row, "to").map(name => Field(name)),
+    line: row.line,
+  }
+}
+
+fn explain(error: HistoryError) -> InputError {
+  problem = match error.mistake {
+    :no_soil => "needs a soil, since no change makes it from other fields"
+    :changed_twice => "changes twice on this day; write that as one row"
+    :already_ended => "was ended by an earlier change"
+    :still_in_use => "is already a field; to add ground to it, list it under \"from\" too"
+  }
+
+  InputError {
+    sheet: if error.mistake is :no_soil { :fields } else { :changes },
+    line: error.line,
+    message: "{error.field} {problem}",
+  }
+}
+
+fn read_condition(row: Row, known: KnownNames) -> Condition {
+  product = Product(known.one(:product, row))
+  crops: Crops = if row.text("crop").equals_no_case_ascii(other_crops) {
+    :other
+  } else {
+    :named(known.several(:crop, row, "crop").map(name => Crop(name)))
+  }
+
+  soils: Soils = if row.text("soil").equals_no_case_ascii(any_soil) {
+    :any_soil
+  } else {
+    :named(read_soils(row, known))
+  }
+
+  months =
+    parse_months(row.text("months")) else fail row.expected("months", "a whole number, 0 or more")
+  needed = parse_required_rain(row.text("rain_mm"))
+    else fail row.expected("rain_mm", "0 or more, with up to 3 decimal places")
+  Condition { product, crops, soils, months, rain: needed, line: row.line }
+}
+
+fn parse_months(text: Str) -> Months? { Months.of(try text.to_int()) }
+fn parse_required_rain(text: Str) -> RequiredRain? { RequiredRain.of(try Millimeters.read(text)) }
+fn parse_daily_rain(text: Str) -> DailyRain? { DailyRain.of(try Millimeters.read(text)) }
+
+fn read_rain(rows: [Row]) -> RainRecord {
+  var lines = Map<Date, Int>(), readings = List<Reading>()
+  for row in rows {
+    date = row.date()
+    if lines.get(date) is some(line) { fail row.error("{date} is already on line {line}") }
+    lines[date] = row.line
+    if row.is_blank("mm") { continue }
+    amount = parse_daily_rain(row.text("mm")) else fail row.expected(
+      "mm",
+      "0 to 2000 with up to 3 decimal places, or empty if it's missing",
+    )
+    readings.push(Reading { date, rain: amount })
+  }
+
+  var record = RainRecord()
+  for reading in readings.sorted_by(each => each.date) {
+    if not record.add(reading) { panic("the readings are sorted, and no two share a date") }
+  }
+
+  record
+}
+
+fn no_such_field(row: Row, field: Field, date: Date) -> InputError {
+  row.error("{field} isn't a field on {date}, according to changes.csv")
+}
+
+fn read_treatment(row: Row, known: KnownNames, history: Fields) -> Treatment {
+  date = row.date()
+  field = Field(known.one(:field, row))
+  plots = history.treated_plots(field, date)
+  if plots.is_empty() { fail no_such_field(row, field, date) }
+  Treatment { date, field, plots, product: Product(known.one(:product, row)), line: row.line }
+}
+
+fn read_sowing(row: Row, known: KnownNames, history: Fields) -> Sowing {
+  date = row.date()
+  field = Field(known.one(:field, row))
+  plot = history.sown_plot(field, date) else fail no_such_field(row, field, date)
+  Sowing { date, field, plot, crop: Crop(known.one(:crop, row)) }
+}

@@ -1,0 +1,76 @@
+import ./helpers { day, example_text }
+
+// Loads the example farm with more rows at the end of one sheet.
+fn load_with(changed: Sheet, rows: Str) -> Records {
+  load(each => example_text(each.file_name()) + if each == changed { rows } else { "" })
+}
+
+fn refusal(changed: Sheet, rows: Str) -> Text {
+  _ = load_with(changed, rows) catch e { return "{e}" }
+  "accepted"
+}
+
+test "names match whatever their case, and keep their declared spelling" {
+  sowing = load_with(:plan, "2027-05-01, home block ,WHEAT").plan[4]
+  expect sowing.field == "Home Block" and sowing.crop == "wheat"
+}
+
+test "a misspelled name is refused wherever it is" {
+  expect refusal(:fields, "Flat,snad")
+    == `fields.csv line 9: there's no soil called "snad" in names.csv`
+  expect refusal(:changes, "2027-01-01,Long Acre,Flat")
+    == `changes.csv line 4: there's no field called "Flat" in fields.csv`
+  expect refusal(:changes, "2027-01-01,Flat,Creek").contains(`no field called "Flat"`)
+  expect refusal(:labels, "Lingeroll,oats,sand,1,0").contains(`no product called "Lingeroll"`)
+  expect refusal(:labels, "Lingerol,lentil,sand,1,0").contains(`no crop called "lentil"`)
+  expect refusal(:labels, "Lingerol,oats,sandy,1,0").contains(`no soil called "sandy"`)
+  expect refusal(:treatments, "2026-01-01,Creak,Duramet").contains(`no field called "Creak"`)
+  expect refusal(:treatments, "2026-01-01,Creek,wheat").contains(`no product called "wheat"`)
+  expect refusal(:plan, "2027-05-01,Longacre,oats").contains(`no field called "Longacre"`)
+  expect refusal(:plan, "2027-05-01,Long Acre,lentil").contains(`no crop called "lentil"`)
+}
+
+test "a name is declared once, and can't be one of the labels' own words" {
+  expect refusal(:fields, "CREEK,clay") == `fields.csv line 9: "CREEK" is listed twice`
+  expect refusal(:names, "crop,Oats") == `names.csv line 5: "Oats" is listed twice`
+  expect refusal(:names, each("crop,Other", "crop,any", "soil,any", "soil,other"))
+    .contains("its own meaning")
+  expect refusal(:names, each("field,Flat", "weed,ryegrass")).ends_with("soil, crop or product")
+}
+
+test "a record can't name a field before it's made or after it ends" {
+  expect refusal(:treatments, "2026-12-16,Creek,Duramet")
+    == "treatments.csv line 7: Creek isn't a field on 2026-12-16, according to changes.csv"
+  expect refusal(:treatments, "2026-12-14,Home Block,Duramet").contains("isn't a field on")
+  expect refusal(:plan, "2027-05-01,Ridge,oats").contains("isn't a field on")
+}
+
+test "a history that can't be followed is explained" {
+  expect refusal(:fields, "Flat,").starts_with("fields.csv line 9: Flat needs a soil")
+  expect refusal(:changes, "2026-12-15,Home Block,Ridge")
+    .starts_with("changes.csv line 4: Home Block changes twice")
+  expect refusal(:changes, "2027-01-01,Creek,Ridge").contains("Creek was ended")
+  expect refusal(:changes, "2027-01-01,Long Acre,Home Block").contains("Home Block is already")
+}
+
+test "a condition needs both of its numbers" {
+  expect refusal(:labels, "Duramet,oats,any,{each("-1", "1.5", "ten")},0").contains("months is")
+  expect refusal(:labels, "Duramet,oats,any,1,{each("-1", "0.0001", "5in")}").contains("rain_mm is")
+  expect refusal(:labels, each("Duramet,oats,any,,0", "Duramet,oats,any,1,")).ends_with("is empty")
+}
+
+test "rain may be out of order, and an empty cell is no reading" {
+  record = load_with(:rain, "2020-01-03,2\n2020-01-02,\n2020-01-01,0.5").farm.rain
+  expect record.rain_between(day("2019-12-31"), day("2020-01-04")) == 2.5
+  expect record.unread_between(day("2019-12-31"), day("2020-01-04")).missing == 1
+}
+
+test "a code for a missing reading isn't taken for rain" {
+  code = each("9999", "-9999", "-1", "NA", "NaN", "inf", "T")
+  expect refusal(:rain, "2020-01-01,{code}").ends_with("or empty if it's missing")
+}
+
+test "a day's rain can't be entered twice" {
+  expect refusal(:rain, "2026-06-01,{each("0", "5", "")}")
+    == "rain.csv line 155: 2026-06-01 is already on line 2"
+}
