@@ -37,6 +37,10 @@ spec fn Farm.is_clear_of(self, sowing: Sowing, treatment: Treatment) -> Bool {
   }
 }
 
+pub spec fn Farm.passes(self, sowing: Sowing) -> Bool {
+  every treatment in @treatments { @is_clear_of(sowing, treatment) }
+}
+
 fn Farm.exposed_soils(self, sowing: Sowing, treatment: Treatment) -> List<Soil> {
   claim every soil: Soil { result.has(soil) == @exposes(sowing, treatment, soil) }
 
@@ -103,9 +107,8 @@ fn Farm.risk(self, sowing: Sowing, treatment: Treatment) -> Risk? {
   }
 }
 
-// The sowing passes if this is empty.
 pub fn Farm.risks(self, sowing: Sowing) -> List<Risk> {
-  claim result.is_empty() == every treatment in @treatments { @is_clear_of(sowing, treatment) }
+  claim result.is_empty() == @passes(sowing)
 
   // Every treatment that's responsible is named, and no other.
   claim every treatment in @treatments {
