@@ -11,7 +11,12 @@ pub type DailyRain = Millimeters where 0 <= it <= 2000
 pub data Reading { date: Date, rain: DailyRain }
 
 // A day whose reading is missing has no entry.
-pub type RainRecord { pub readonly readings: List<Reading> }
+pub type RainRecord { pub readonly readings: List<Reading>, totals: List<Millimeters> }
+  // Each total is the rain of the readings before its position.
+  claim @totals.size == @readings.size + 1
+  claim every at, total in @totals {
+    total.units == @readings[..at].sum(reading => reading.rain.units)
+  }
   // The readings are in date order, and no day has two.
   claim every i in 0..@readings.size {
     every j in 0..i { @readings[j].date < @readings[i].date }
@@ -20,7 +25,7 @@ pub type RainRecord { pub readonly readings: List<Reading> }
 pub fn RainRecord.new() -> RainRecord {
   claim result.readings.is_empty()
 
-  RainRecord { readings: [] }
+  RainRecord { readings: [], totals: [0] }
 }
 
 // Returns false, and adds nothing, unless the reading is for a later day than all the others.
@@ -29,6 +34,7 @@ pub fn RainRecord.add(edit self, reading: Reading) -> Bool {
   claim @readings == if result { old @readings + [reading] } else { old @readings }
 
   if @readings.last() is some(last) and last.date >= reading.date { return false }
+  @totals.push(@totals[@readings.size] + reading.rain)
   @readings.push(reading)
   true
 }
@@ -38,15 +44,44 @@ pub spec fn counted_rain(readings: [Reading], treated: Date, sown: Date) -> Int 
   readings.sum(reading => if treated < reading.date < sown { reading.rain.units } else { 0 })
 }
 
-// Leaves out both days, since their rain may have fallen before the treatment or after the sowing.
+// Returns where the readings between two days start and end. It leaves out both days, since their
+// rain may have fallen before the treatment or after the sowing.
+fn RainRecord.positions_between(self, treated: Date, sown: Date) -> (Int, Int) {
+  claim 0 <= result.0 <= result.1 <= @readings.size
+  claim every at, reading in @readings {
+    (result.0 <= at < result.1) == (treated < reading.date < sown)
+  }
+
+  start = @readings.partition_point(reading => reading.date <= treated)
+  end = @readings.partition_point(reading => reading.date < sown)
+  (start, max(start, end))
+}
+
 pub fn RainRecord.rain_between(self, treated: Date, sown: Date) -> Millimeters {
   claim result.units == counted_rain(@readings, treated, sown)
 
-  @readings.sum(reading => if treated < reading.date < sown {
-    reading.rain
-  } else {
-    Millimeters(0)
-  })
+  (start, end) = @positions_between(treated, sown)
+  proof counted_rain_is_a_difference(@readings, treated, sown, start, end)
+  @totals[end] - @totals[start]
+}
+
+proof fn counted_rain_is_a_difference(
+  readings: [Reading],
+  treated: Date,
+  sown: Date,
+  start: Int,
+  end: Int,
+) {
+  require 0 <= start <= end <= readings.size
+  require every at, reading in readings { (start <= at < end) == (treated < reading.date < sown) }
+  claim counted_rain(readings, treated, sown)
+    == readings[..end].sum(reading => reading.rain.units)
+      - readings[..start].sum(reading => reading.rain.units)
+
+  if not readings.is_empty() {
+    last = readings.size - 1
+    counted_rain_is_a_difference(readings[..last], treated, sown, min(start, last), min(end, last))
+  }
 }
 
 // The days of a wait that have no reading: the gaps in the record, and those after its end.
@@ -56,8 +91,8 @@ pub fn RainRecord.unread_between(self, treated: Date, sown: Date) -> UnreadDays 
   days = max(time.days_between(treated, sown) - 1, 0)
   last = @readings.last() else return UnreadDays { missing: days, after_record: 0 }
   days_in_record = time.days_between(treated, last.date).clamp(0, days)
-  days_read = @readings.count(reading => treated < reading.date < sown)
-  UnreadDays { missing: days_in_record - days_read, after_record: days - days_in_record }
+  (start, end) = @positions_between(treated, sown)
+  UnreadDays { missing: days_in_record - (end - start), after_record: days - days_in_record }
 }
 
 // Whatever fell up to the day of a treatment, its wait is credited with the same rain.
