@@ -4,9 +4,9 @@ import time { Date }
 // Three places hold a hundredth of an inch, 0.254 mm, exactly.
 pub type Millimeters = Decimal(3)
 
-// The wettest day on record had 1,825 mm. The limit keeps out codes such as 9999, which some
-// weather stations write for a missing reading.
-pub type DailyRain = Millimeters where 0 <= it <= 2000
+// The limit keeps out codes such as 999, 999.9 and 9999, which weather stations write for a missing
+// reading. One of those would meet any label's need for rain.
+pub type DailyRain = Millimeters where 0 <= it < 999
 
 pub data Reading { date: Date, rain: DailyRain }
 

@@ -158,7 +158,7 @@ fn read_rain(rows: [Row]) -> RainRecord {
     if row.is_blank("mm") { continue }
     amount = parse_daily_rain(row.text("mm")) else fail row.expected(
       "mm",
-      "0 to 2000 with up to 3 decimal places, or empty if it's missing",
+      "0 to 998.999 with up to 3 decimal places, or empty if it's missing",
     )
     readings.push(Reading { date, rain: amount })
   }

@@ -66,7 +66,7 @@ test "rain may be out of order, and an empty cell is no reading" {
 }
 
 test "a code for a missing reading isn't taken for rain" {
-  code = each("9999", "-9999", "-1", "NA", "NaN", "inf", "T")
+  code = each("999", "999.9", "9999", "-9999", "-1", "NA", "NaN", "inf", "T")
   expect refusal(:rain, "2020-01-01,{code}").ends_with("or empty if it's missing")
 }
 
