@@ -32,6 +32,11 @@ printf '2026-08-01,17.5\n' >> rain.csv
 expect_exit 0 "$PROGRAM" .
 expect_text out '1 sowing checked: 0 risky, 1 ok.'
 
+if [ -w /dev/full ]; then
+  expect_exit 3 sh -c '"$PROGRAM" . > /dev/full'
+  expect_text err 'the output is incomplete'
+fi
+
 expect_exit 2 "$PROGRAM" missing
 expect_text err 'no such file or folder'
 
