@@ -84,8 +84,20 @@ pub fn Land.carried_soils(self, treated: PlotId, sown: PlotId) -> Set<Soil> {
   claim every soil: Soil { result.has(soil) == @carries(soil, treated, sown) }
 
   if not @holds(sown, treated) { return Set() }
-  route = @plots[sown].history.filter(id => @passed_through(id, treated, sown))
-  Set.of(route.keys().flat_map(id => @plots[id].soils))
+  var soils = Set<Soil>()
+  history = @plots[sown].history
+  for id in history {
+    invariant every soil in soils { @carries(soil, treated, sown) }
+    invariant every done, plot in @plots {
+      if @passed_through(done, treated, sown) and not _rest.has(done) {
+        every soil in plot.soils { soils.has(soil) }
+      }
+    }
+
+    if @passed_through(id, treated, sown) { soils.extend(@plots[id].soils) }
+  }
+
+  soils
 }
 
 // Whatever treated ground lay in a part lies in the plot that's made from it, with the same soils.
