@@ -14,6 +14,8 @@ SPEC.md leaves these open. Each has the answer that the program gives today.
 - **When does a month from the 31st end, if the next month is shorter?** On that month's last day.
 - **Can a farm have several rain gauges, or a label several rates?** No. One rain record covers the
   farm, and a product whose wait depends on its rate takes a name for each rate.
+- **Does a reading that's dated in the future count?** Yes. The program doesn't look at today's date,
+  so a forecast that's entered in rain.csv is taken as rain that fell.
 
 ## Rules that must always hold
 1. Rain that fell before a treatment never counts toward its wait.
@@ -22,3 +24,19 @@ SPEC.md leaves these open. Each has the answer that the program gives today.
 4. A sowing passes only when all applicable conditions are met, both the months and the rain.
 5. A sowing never passes because a label is missing or a name is misspelled.
 6. The days and millimeters that I'm told to wait for are enough, and no more than I need.
+
+## Other rules
+- A treatment on the day of sowing counts against it, and a later one doesn't.
+- A treatment on the day of a change may name a field on either side of it. If the name is on both
+  sides, it counts on both. A sowing on that day has to name a new field.
+- A record that names a field before it's made or after it ends is refused.
+- A field can be in only one change a day.
+- A crop that a label names for some soils doesn't fall under `other` on the remaining soils.
+- A soil or a crop can't be called `any` or `other`.
+- A day's rain must be at least 0 and under 999 mm, so that codes such as 999.9 and -9999 aren't
+  taken for readings. A smaller code, such as 99.9, can't be told from rain.
+- Rain has at most three decimal places, months are whole, and a date can be in rain.csv only once.
+- Names and column headings match whatever their case. Rows and columns may be in any order, and
+  extra columns and empty rows are ignored. Files are UTF-8, with commas between cells.
+- The first mistake in the records stops the run, with its file and line, and no sowing is judged.
+- The report follows the order of plan.csv. An empty plan is reported as such, and exits with 0.
