@@ -3,11 +3,19 @@
 import time { Date }
 
 pub type FieldName = a | b | c | d
-pub type SoilName = clay | sand
-pub type CropName = canola | oats
+pub type SoilName = clay | loam | sand
+pub type CropName = canola | lentils | oats
 pub type ProductName = x | y
 
-pub data Label { product: ProductName, crop: CropName?, soil: SoilName?, months: Int, mm: Int }
+// Rain is in thousandths of a millimeter. No crops means "other", and no soils means "any".
+pub data Label {
+  product: ProductName,
+  crops: List<CropName>,
+  soils: List<SoilName>,
+  months: Int,
+  rain: Int,
+}
+
 pub data Spray { date: Date, field: FieldName, product: ProductName }
 pub data Redraw { date: Date, from: List<FieldName>, to: List<FieldName> }
 
@@ -18,15 +26,21 @@ pub data World {
   labels: List<Label>,
   sprays: List<Spray> = [],
   redraws: List<Redraw> = [],
-  rain: Map<Date, Int> = Map(),
+  rain: Map<Date, Int?> = Map(),  // A day with none has a row whose cell is empty.
 }
 
-// `culprits` are positions in `World.sprays`.
-pub data Verdict {
-  culprits: Set<Int> = Set(),
-  days: Int = 0,
-  mm: Int = 0,
-  is_unlabeled: Bool = false,
+// What the rain gauge showed on the days of one wait.
+pub data Gauge { fallen: Int = 0, missing: Int = 0, not_yet_recorded: Int = 0 }
+
+// `label` is a position in `World.labels`.
+pub data Shortfall { label: Int, days: Int, ends: Date, rain: Int }
+
+// `spray` is a position in `World.sprays`.
+pub data Culprit {
+  spray: Int,
+  gauge: Gauge,
+  shortfalls: List<Shortfall>,
+  unlabeled: List<SoilName>,
 }
 
 type Piece { soils: Set<SoilName>, sprays: Set<Int> }
@@ -66,11 +80,29 @@ fn World.pieces_in(self, sown_field: FieldName, sown: Date) -> List<Piece> {
   ground[sown_field]
 }
 
-fn World.labels_for(self, product: ProductName, crop: CropName, soil: SoilName) -> List<Label> {
-  own = @labels.filter(label => label.product == product)
-  named = own.filter(label => label.crop == crop)
-  for_crop = if named.is_empty() { own.filter(label => label.crop is none) } else { named }
-  for_crop.filter(label => label.soil is none or label.soil == soil)
+// Returns positions in `World.labels`.
+fn World.labels_for(self, product: ProductName, crop: CropName, soil: SoilName) -> List<Int> {
+  own = List.filled_by(@labels.size, at => at).filter(at => @labels[at].product == product)
+  named = own.filter(at => @labels[at].crops.has(crop))
+  for_crop = if named.is_empty() { own.filter(at => @labels[at].crops.is_empty()) } else { named }
+  for_crop.filter(at => @labels[at].soils.is_empty() or @labels[at].soils.has(soil))
+}
+
+fn World.gauge(self, sprayed: Date, sown: Date) -> Gauge {
+  last_read = @rain.filter_map((date, amount) => amount.map(_ => date)).max()
+  var gauge = Gauge {}
+  for today in sprayed.through(sown) {
+    if today == sprayed or today == sown { continue }
+    if @rain.get(today) is some(some(amount)) {
+      gauge.fallen += amount
+    } else if last_read is some(last) and today > last {
+      gauge.not_yet_recorded += 1
+    } else {
+      gauge.missing += 1
+    }
+  }
+
+  gauge
 }
 
 fn months_later(start: Date, months: Int) -> Date {
@@ -82,28 +114,28 @@ fn months_later(start: Date, months: Int) -> Date {
   panic("every month has a first day")
 }
 
-pub fn World.verdict(self, field: FieldName, crop: CropName, sown: Date) -> Verdict {
-  var verdict = Verdict {}
-  for piece in @pieces_in(field, sown) {
-    for index in piece.sprays {
-      spray = @sprays[index]
-      fallen = @rain.map((date, mm) => if spray.date < date < sown { mm } else { 0 }).sum()
-      for soil in piece.soils {
-        labels = @labels_for(spray.product, crop, soil)
-        if labels.is_empty() {
-          verdict.is_unlabeled = true
-          verdict.culprits.add(index)
-        }
-
-        for label in labels {
-          days = time.days_between(sown, months_later(spray.date, label.months))
-          if days > 0 or fallen < label.mm { verdict.culprits.add(index) }
-          verdict.days = max(verdict.days, days)
-          verdict.mm = max(verdict.mm, label.mm - fallen)
-        }
-      }
+// The sprays that stop a sowing, in the order of their rows.
+pub fn World.culprits(self, field: FieldName, crop: CropName, sown: Date) -> List<Culprit> {
+  pieces = @pieces_in(field, sown)
+  var culprits = List<Culprit>()
+  for index, spray in @sprays {
+    soils = SoilName.all.filter(
+      soil => pieces.any(piece => piece.sprays.has(index) and piece.soils.has(soil))
+    )
+    gauge = @gauge(spray.date, sown)
+    var shortfalls = List<Shortfall>()
+    for at, label in @labels {
+      if not soils.any(soil => @labels_for(spray.product, crop, soil).has(at)) { continue }
+      ends = months_later(spray.date, label.months)
+      days = max(time.days_between(sown, ends), 0)
+      rain = max(label.rain - gauge.fallen, 0)
+      if days > 0 or rain > 0 { shortfalls.push(Shortfall { label: at, days, ends, rain }) }
     }
+
+    unlabeled = soils.filter(soil => @labels_for(spray.product, crop, soil).is_empty())
+    if shortfalls.is_empty() and unlabeled.is_empty() { continue }
+    culprits.push(Culprit { spray: index, gauge, shortfalls, unlabeled })
   }
 
-  verdict
+  culprits
 }

@@ -1,8 +1,8 @@
-// Writes generated farms as CSV, and compares each sowing's report with the model's verdict.
+// Writes generated farms as CSV, and compares the whole report with the model's.
 import random { Rng }
 import time { Date }
 import ./helpers { day }
-import ./model { CropName, FieldName, Label, ProductName, Redraw, SoilName, Spray, World }
+import ./model { CropName, Culprit, FieldName, Label, ProductName, Redraw, SoilName, Spray, World }
 import ./records
 import ./sheet { Sheet }
 
@@ -17,13 +17,17 @@ fn pick_some<T: Copy + Owned>(edit rng: Rng, choices: [T]) -> List<T> {
   chosen
 }
 
+// The amounts are in thousandths of a millimeter, and often meet a label exactly or just miss it.
+const daily_amounts: [Int] = [0, 1, 254, 4999, 5000, 5000, 10_000, 12_500]
+const required_amounts: [Int] = [0, 0, 1, 5000, 5254, 10_000, 17_500]
+
 fn random_label(edit rng: Rng) -> Label {
   Label {
     product: pick(edit rng, ProductName.all),
-    crop: if rng.below(2) == 0 { none } else { pick(edit rng, CropName.all) },
-    soil: if rng.below(2) == 0 { none } else { pick(edit rng, SoilName.all) },
-    months: rng.below(4),
-    mm: rng.below(4) * 10,
+    crops: if rng.below(2) == 0 { [] } else { pick_some(edit rng, CropName.all) },
+    soils: if rng.below(2) == 0 { [] } else { pick_some(edit rng, SoilName.all) },
+    months: pick(edit rng, [0, 0, 1, 1, 2, 3, 14]),
+    rain: pick(edit rng, required_amounts),
   }
 }
 
@@ -64,7 +68,12 @@ fn random_farm(edit rng: Rng) -> (World, List<Planned>) {
       })
     }
 
-    if rng.below(3) > 0 { world.rain[today] = rng.below(4) * 5 }
+    match rng.below(5) {
+      0 => {}
+      1 => world.rain[today] = none
+      else => world.rain[today] = pick(edit rng, daily_amounts)
+    }
+
     plan.push(Planned {
       date: today,
       field: pick(edit rng, fields),
@@ -81,17 +90,18 @@ fn random_farm(edit rng: Rng) -> (World, List<Planned>) {
 
 fn as_csv(sheet: Sheet, world: World, plan: [Planned]) -> Text {
   rows: List<Text> = match sheet {
-    :names => ["soil,clay;sand", "crop,canola;oats", "product,x;y"]
+    :names => ["soil,sand;clay;loam", "crop,canola;lentils;oats", "product,x;y"]
     :fields =>
       world.soils.map((field, soils) => "{field.name},{soils.map(soil => soil.name).join(";")}")
     :changes =>
       world.redraws.map(redraw => "{redraw.date},{listed(redraw.from)},{listed(redraw.to)}")
     :labels => world.labels.map(label => {
-      crop = label.crop?.name else "other"
-      "{label.product.name},{crop},{label.soil?.name else "any"},{label.months},{label.mm}"
+      crops = listed_or(label.crops.map(crop => Text(crop.name)), "other")
+      soils = listed_or(label.soils.map(soil => Text(soil.name)), "any")
+      "{label.product.name},{crops},{soils},{label.months},{as_mm(label.rain)}"
     })
     :treatments => world.sprays.map(spray => "{spray.date},{spray.field.name},{spray.product.name}")
-    :rain => world.rain.map((date, mm) => "{date},{mm}").reversed()
+    :rain => world.rain.map((date, amount) => "{date},{amount.map(as_mm) else ""}").reversed()
     :plan => plan.map(planned => "{planned.date},{planned.field.name},{planned.crop.name}")
   }
 
@@ -100,36 +110,105 @@ fn as_csv(sheet: Sheet, world: World, plan: [Planned]) -> Text {
 
 fn listed(fields: [FieldName]) -> Text { fields.map(field => field.name).join(";") }
 
-// A sowing's heading, and a line for each treatment that's responsible.
-fn expected_outline(world: World, planned: Planned) -> List<Text> {
-  verdict = world.verdict(planned.field, planned.crop, planned.date)
-  heading = "{planned.date}  {planned.crop.name} in {planned.field.name}"
-  if verdict.culprits.is_empty() { return ["ok     {heading}"] }
+fn listed_or(names: [Text], otherwise: Str) -> Text {
+  if names.is_empty() { otherwise } else { names.join(";") }
+}
 
-  var wanted = List<Text>()
-  if verdict.days > 0 { wanted.push(verdict.days.with_noun("more day")) }
-  if verdict.mm > 0 { wanted.push("{verdict.mm} mm more rain") }
-  if verdict.is_unlabeled { wanted.push("a missing label condition") }
+fn as_mm(thousandths: Int) -> Text {
+  var fraction = (thousandths % 1000).zero_pad(3)
+  while fraction.ends_with("0") { _ = fraction.pop() }
+  if fraction.is_empty() { "{thousandths / 1000}" } else { "{thousandths / 1000}.{fraction}" }
+}
 
-  var lines: List<Text> = ["RISKY  {heading}: needs {wanted.join(" and ")}"]
-  for index, spray in world.sprays {
-    if not verdict.culprits.has(index) { continue }
-    applied = "applied to {spray.field.name} on {spray.date}"
-    lines.push("  {spray.product.name}, {applied} (treatments.csv line {index + 2})")
+fn expected_culprit(world: World, crop: CropName, culprit: Culprit) -> List<Text> {
+  spray = world.sprays[culprit.spray]
+  applied = "applied to {spray.field.name} on {spray.date}"
+  var lines: List<Text> = [
+    "  {spray.product.name}, {applied} (treatments.csv line {culprit.spray + 2})",
+  ]
+  gauge = culprit.gauge
+  var counted: List<Text> = ["{as_mm(gauge.fallen)} mm counted"]
+  if gauge.missing > 0 { counted.push("{gauge.missing.with_noun("reading")} missing") }
+  if gauge.not_yet_recorded > 0 {
+    counted.push("{gauge.not_yet_recorded.with_noun("day")} not yet recorded")
+  }
+
+  for short in culprit.shortfalls {
+    label = world.labels[short.label]
+    asked = "{label.months.with_noun("month")} and {as_mm(label.rain)} mm"
+    lines.push("    the label asks for {asked} (labels.csv line {short.label + 2})")
+    if short.days > 0 {
+      lines.push("      {short.days.with_noun("day")} short: the months end on {short.ends}")
+    }
+
+    if short.rain > 0 {
+      lines.push("      {as_mm(short.rain)} mm short: {counted.join(", ")}")
+    }
+  }
+
+  for soil in culprit.unlabeled {
+    lines.push(
+      "    labels.csv has no condition for {crop.name} on {soil.name}, so the wait is unknown"
+    )
   }
 
   lines
 }
 
+fn expected_sowing(world: World, planned: Planned) -> List<Text> {
+  culprits = world.culprits(planned.field, planned.crop, planned.date)
+  heading = "{planned.date}  {planned.crop.name} in {planned.field.name}"
+  if culprits.is_empty() { return ["ok     {heading}"] }
+
+  shortfalls = culprits.flat_map(culprit => culprit.shortfalls)
+  days = shortfalls.map(short => short.days).max() else 0
+  rain = shortfalls.map(short => short.rain).max() else 0
+  var wanted = List<Text>()
+  if days > 0 { wanted.push(days.with_noun("more day")) }
+  if rain > 0 { wanted.push("{as_mm(rain)} mm more rain") }
+  if culprits.any(culprit => not culprit.unlabeled.is_empty()) {
+    wanted.push("a missing label condition")
+  }
+
+  var lines: List<Text> = ["RISKY  {heading}: needs {wanted.join(" and ")}"]
+  for culprit in culprits { lines += expected_culprit(world, planned.crop, culprit) }
+  lines
+}
+
+fn expected_report(world: World, plan: [Planned]) -> Report {
+  if plan.is_empty() {
+    return Report { text: "The plan has no sowings.\n", all_pass: true }
+  }
+
+  lines = plan.flat_map(planned => expected_sowing(world, planned))
+  risky = lines.count(line => line.starts_with("RISKY"))
+  totals = "{plan.size.with_noun("sowing")} checked: {risky} risky, {plan.size - risky} ok."
+  Report { text: "{lines.join("\n")}\n\n{totals}\n", all_pass: risky == 0 }
+}
+
+fn real_report(world: World, plan: [Planned]) -> Report {
+  loaded = records.load(each => as_csv(each, world, plan))
+  Report(loaded.farm, loaded.plan)
+}
+
 test "the report agrees with a model that follows each piece of ground" (seed: u64) {
   var rng = random.new(seed)
   (world, plan) = random_farm(edit rng)
-  loaded = records.load(each => as_csv(each, world, plan))
-  checked = Report(loaded.farm, loaded.plan)
+  expect real_report(world, plan) == expected_report(world, plan)
+}
 
-  expected = plan.flat_map(planned => expected_outline(world, planned))
-  outline =
-    checked.text.lines().filter(line => not line.is_empty() and not line.starts_with("    "))
-  expect outline[..outline.size - 1].join("\n") == expected.join("\n")
-  expect checked.all_pass == expected.all(line => line.starts_with("ok"))
+// Without this, a change to the generator could leave the comparison above with little to compare.
+test "the generated farms reach every kind of cell, and every line that a near date can give" {
+  var rng = random.new(1), seen = ""
+  for _ in 0..40 {
+    (world, plan) = random_farm(edit rng)
+    checked = real_report(world, plan)
+    expect checked == expected_report(world, plan)
+    seen += checked.text + as_csv(:labels, world, plan) + as_csv(:rain, world, plan)
+  }
+
+  in_reports = ["ok  ", "days short", "0.001 mm short", "readings missing", "not yet", "unknown"]
+  in_sheets = [",\n", ".254\n", "canola;", "loam;", ",other,", ",any,"]
+  for wanted in in_reports { expect seen.contains(wanted) }
+  for wanted in in_sheets { expect seen.contains(wanted) }
 }
