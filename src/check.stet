@@ -1,6 +1,6 @@
 // Decides whether a sowing passes, from the treatments on its ground.
 import time { Date }
-import ./labels { Condition, Wait, is_met }
+import ./labels { Condition, Wait, is_applicable, is_met }
 import ./land { Land, PlotId, held_ground_has_a_soil, parts_are_carried }
 import ./names { Crop, Field, Product, Soil }
 import ./rain { RainRecord }
@@ -23,9 +23,9 @@ spec fn Farm.exposes(self, sowing: Sowing, treatment: Treatment, soil: Soil) -> 
 
 // Whether the label covers this crop and soil, and every condition that it gives for them is met.
 spec fn Farm.allows(self, sowing: Sowing, treatment: Treatment, soil: Soil) -> Bool {
-  @labels.any(condition => condition.applies(@labels, treatment.product, sowing.crop, soil))
+  @labels.any(condition => is_applicable(condition, @labels, treatment.product, sowing.crop, soil))
     and every condition in @labels {
-      if condition.applies(@labels, treatment.product, sowing.crop, soil) {
+      if is_applicable(condition, @labels, treatment.product, sowing.crop, soil) {
         is_met(condition, @rain.readings, treatment.date, sowing.date)
       }
     }
@@ -66,7 +66,7 @@ fn Farm.unlabeled_soils(self, product: Product, crop: Crop, soils: [Soil]) -> Li
 
 fn Farm.unmet_conditions(self, sowing: Sowing, treatment: Treatment, soils: [Soil]) -> List<Unmet> {
   claim every condition in @labels {
-    if soils.any(soil => condition.applies(@labels, treatment.product, sowing.crop, soil)) {
+    if soils.any(soil => is_applicable(condition, @labels, treatment.product, sowing.crop, soil)) {
       is_met(condition, @rain.readings, treatment.date, sowing.date)
         or result.any(unmet => unmet.condition == condition)
     }
@@ -74,7 +74,9 @@ fn Farm.unmet_conditions(self, sowing: Sowing, treatment: Treatment, soils: [Soi
 
   claim every unmet in result {
     @labels.has(unmet.condition)
-      and soils.any(soil => unmet.condition.applies(@labels, treatment.product, sowing.crop, soil))
+      and soils.any(
+        soil => is_applicable(unmet.condition, @labels, treatment.product, sowing.crop, soil)
+      )
       and not is_met(unmet.condition, @rain.readings, treatment.date, sowing.date)
   }
 

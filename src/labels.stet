@@ -18,12 +18,53 @@ pub data Condition {
   line: Int,
 }
 
+// Whether a row of the labels is one that a crop has to meet, on this soil and after this product.
+// A condition for one soil adds to those for any soil, and doesn't replace them. A crop that the
+// label names for some soils doesn't become an "other crop" on the rest.
+pub spec fn is_applicable(
+  condition: Condition,
+  labels: [Condition],
+  product: Product,
+  crop: Crop,
+  soil: Soil,
+) -> Bool {
+  is_for_soil = match condition.soils {
+    :named(soils) => any named in soils { named == soil }
+    :any_soil => true
+  }
+
+  is_for_crop = match condition.crops {
+    :named(crops) => any named in crops { named == crop }
+    :other => every row in labels {
+      if row.product == product and row.crops is :named(crops) { not crops.has(crop) }
+    }
+  }
+
+  condition.product == product and is_for_crop and is_for_soil
+}
+
+// No crop slips between a label's rows: if the label has one for other crops, and gives each of
+// its rows for any soil, then some row applies to every crop.
+pub proof fn other_catches_the_rest(labels: [Condition], product: Product, crop: Crop, soil: Soil) {
+  require any row in labels { row.product == product and row.crops is :other }
+  require every row in labels { row.product != product or row.soils is :any_soil }
+  claim any row in labels { is_applicable(row, labels, product, crop, soil) }
+}
+
+// A crop that the label names never gets by on the wait for other crops, whatever the soil.
+pub proof fn named_crop_is_never_other(labels: [Condition], naming: Condition, crop: Crop) {
+  require labels.has(naming) and naming.crops is :named(crops) and crops.has(crop)
+  claim every row in labels {
+    every soil: Soil {
+      if row.crops is :other { not is_applicable(row, labels, naming.product, crop, soil) }
+    }
+  }
+}
+
 fn Condition.names(self, product: Product, crop: Crop) -> Bool {
   @product == product and @crops is :named(crops) and crops.has(crop)
 }
 
-// A condition for one soil adds to those for any soil, and doesn't replace them. A crop that the
-// label names for some soils doesn't become an "other crop" on the rest.
 pub fn Condition.applies(
   self,
   labels: [Condition],
@@ -31,6 +72,8 @@ pub fn Condition.applies(
   crop: Crop,
   soil: Soil,
 ) -> Bool {
+  claim result == is_applicable(self, labels, product, crop, soil)
+
   if @product != product { return false }
   if @soils is :named(soils) and not soils.has(soil) { return false }
 

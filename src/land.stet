@@ -65,17 +65,27 @@ pub fn Land.add(edit self, parts: [PlotId], soils: [Soil]) -> PlotId {
 
 // Whether some of `earlier`'s ground may lie in `later`.
 pub fn Land.holds(self, later: PlotId, earlier: PlotId) -> Bool {
+  claim result == (later < @plots.size and @plots[later].history.has(earlier))
+
   @plots.get(later) is some(plot) and plot.history.has(earlier)
 }
 
 // Whether ground that was in `treated`, and is now in `sown`, was in `plot` at some time.
+spec fn Land.lies_on_the_way(self, plot: PlotId, treated: PlotId, sown: PlotId) -> Bool {
+  is_before_treated = @holds(treated, plot)
+  is_between = @holds(plot, treated) and @holds(sown, plot)
+  @holds(sown, treated) and (is_before_treated or is_between)
+}
+
 fn Land.passed_through(self, plot: PlotId, treated: PlotId, sown: PlotId) -> Bool {
+  claim result == @lies_on_the_way(plot, treated, sown)
+
   @holds(sown, treated) and @holds(sown, plot) and (@holds(treated, plot) or @holds(plot, treated))
 }
 
 // Whether ground that was in `treated`, and is now in `sown`, has ever been recorded as this soil.
 pub spec fn Land.carries(self, soil: Soil, treated: PlotId, sown: PlotId) -> Bool {
-  any id, plot in @plots { @passed_through(id, treated, sown) and plot.soils.has(soil) }
+  any id, plot in @plots { @lies_on_the_way(id, treated, sown) and plot.soils.has(soil) }
 }
 
 // The soils of the ground that `sown` has from `treated`. If clay is treated and then joined to
@@ -89,7 +99,7 @@ pub fn Land.carried_soils(self, treated: PlotId, sown: PlotId) -> Set<Soil> {
   for id in history {
     invariant every soil in soils { @carries(soil, treated, sown) }
     invariant every done, plot in @plots {
-      if @passed_through(done, treated, sown) and not _rest.has(done) {
+      if @lies_on_the_way(done, treated, sown) and not _rest.has(done) {
         every soil in plot.soils { soils.has(soil) }
       }
     }
