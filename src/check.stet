@@ -41,6 +41,48 @@ pub spec fn Farm.passes(self, sowing: Sowing) -> Bool {
   every treatment in @treatments { @is_clear_of(sowing, treatment) }
 }
 
+// Whether the sowing has to meet this condition because of this treatment.
+pub spec fn Farm.must_meet(
+  self,
+  sowing: Sowing,
+  treatment: Treatment,
+  condition: Condition,
+) -> Bool {
+  @labels.has(condition) and any soil: Soil {
+    @exposes(sowing, treatment, soil)
+      and is_applicable(condition, @labels, treatment.product, sowing.crop, soil)
+  }
+}
+
+// Whether the treated ground has this soil, and the label says nothing of the crop on it.
+pub spec fn Farm.is_unlabeled(self, sowing: Sowing, treatment: Treatment, soil: Soil) -> Bool {
+  @exposes(sowing, treatment, soil) and every condition in @labels {
+    not is_applicable(condition, @labels, treatment.product, sowing.crop, soil)
+  }
+}
+
+// Whether a risk lists all that its treatment holds against the sowing, and nothing else, with the
+// right days and millimeters for each condition.
+pub spec fn Farm.is_explained_by(self, sowing: Sowing, risk: Risk) -> Bool {
+  treatment = risk.treatment
+  lists_only_unmet = every unmet in risk.unmet {
+    @must_meet(sowing, treatment, unmet.condition)
+      and not is_met(unmet.condition, @rain.readings, treatment.date, sowing.date)
+      and unmet.wait.is_exact(unmet.condition, @rain.readings, treatment.date, sowing.date)
+  }
+
+  lists_all_unmet = every condition in @labels {
+    if @must_meet(sowing, treatment, condition) {
+      is_met(condition, @rain.readings, treatment.date, sowing.date)
+        or any unmet in risk.unmet { unmet.condition == condition }
+    }
+  }
+
+  lists_only_unmet and lists_all_unmet and every soil: Soil {
+    risk.unlabeled.has(soil) == @is_unlabeled(sowing, treatment, soil)
+  }
+}
+
 fn Farm.exposed_soils(self, sowing: Sowing, treatment: Treatment) -> List<Soil> {
   claim every soil: Soil { result.has(soil) == @exposes(sowing, treatment, soil) }
 
@@ -78,6 +120,7 @@ fn Farm.unmet_conditions(self, sowing: Sowing, treatment: Treatment, soils: [Soi
         soil => is_applicable(unmet.condition, @labels, treatment.product, sowing.crop, soil)
       )
       and not is_met(unmet.condition, @rain.readings, treatment.date, sowing.date)
+      and unmet.wait.is_exact(unmet.condition, @rain.readings, treatment.date, sowing.date)
   }
 
   var found = List<Unmet>()
@@ -95,7 +138,9 @@ fn Farm.unmet_conditions(self, sowing: Sowing, treatment: Treatment, soils: [Soi
 
 fn Farm.risk(self, sowing: Sowing, treatment: Treatment) -> Risk? {
   claim (result is none) == @is_clear_of(sowing, treatment)
-  claim if result is some(risk) { risk.treatment == treatment }
+  claim if result is some(risk) {
+    risk.treatment == treatment and @is_explained_by(sowing, risk)
+  }
 
   soils = @exposed_soils(sowing, treatment)
   if soils.is_empty() { return none }
@@ -120,6 +165,8 @@ pub fn Farm.risks(self, sowing: Sowing) -> List<Risk> {
   claim every risk in result {
     @treatments.has(risk.treatment) and not @is_clear_of(sowing, risk.treatment)
   }
+
+  claim every risk in result { @is_explained_by(sowing, risk) }
 
   @treatments.filter_map(treatment => @risk(sowing, treatment))
 }

@@ -96,18 +96,21 @@ pub spec fn is_met(condition: Condition, readings: [Reading], treated: Date, sow
 
 pub type TimeLeft = served | days(count: Int, ends: Date) | past_year_9999
 
+// Waiting that many days is enough, and no earlier day would do.
+pub spec fn TimeLeft.is_exact(self, months: Int, treated: Date, sown: Date) -> Bool {
+  match self {
+    :served => have_months_passed(months, treated, sown)
+    :days(count, ends) => count > 0
+      and count == time.days_between(sown, ends)
+      and every day: Date { have_months_passed(months, treated, day) == (day >= ends) }
+    :past_year_9999 => every day: Date { not have_months_passed(months, treated, day) }
+  }
+}
+
 fn time_left(months: Months, treated: Date, sown: Date) -> TimeLeft {
   claim (result is :served) == have_months_passed(months, treated, sown)
-
-  // Waiting that many days is enough, and no earlier day would do.
-  claim if result is :days(count, ends) {
-    sown.plus_days(count) == ends
-      and every day: Date { have_months_passed(months, treated, day) == (day >= ends) }
-  }
-
-  claim if result is :past_year_9999 {
-    every day: Date { not have_months_passed(months, treated, day) }
-  }
+  claim result.is_exact(months, treated, sown)
+  claim if result is :days(count, ends) { sown.plus_days(count) == ends }
 
   ends = treated.plus_months(months) else return :past_year_9999
   if sown >= ends { :served } else { :days(time.days_between(sown, ends), ends) }
@@ -118,11 +121,22 @@ pub data Wait { time_left: TimeLeft, rain_counted: Millimeters, rain_left: Milli
 
 pub fn Wait.is_over(self) -> Bool { @time_left is :served and @rain_left == 0 }
 
+pub spec fn Wait.is_exact(
+  self,
+  condition: Condition,
+  readings: [Reading],
+  treated: Date,
+  sown: Date,
+) -> Bool {
+  counted = counted_rain(readings, treated, sown)
+  @time_left.is_exact(condition.months, treated, sown)
+    and @rain_counted.units == counted
+    and @rain_left.units == max(condition.rain.units - counted, 0)
+}
+
 pub fn Condition.wait(self, record: RainRecord, treated: Date, sown: Date) -> Wait {
   claim result.is_over() == is_met(self, record.readings, treated, sown)
-  claim result.time_left == time_left(@months, treated, sown)
-  claim result.rain_counted.units == counted_rain(record.readings, treated, sown)
-  claim result.rain_left.units == max(@rain.units - result.rain_counted.units, 0)
+  claim result.is_exact(self, record.readings, treated, sown)
 
   rain_counted = record.rain_between(treated, sown)
   Wait {
