@@ -83,6 +83,19 @@ pub spec fn Farm.is_explained_by(self, sowing: Sowing, risk: Risk) -> Bool {
   }
 }
 
+// Every treatment that's responsible is named and explained, and no other.
+pub spec fn Farm.has_risks(self, sowing: Sowing, risks: [Risk]) -> Bool {
+  names_all = every treatment in @treatments {
+    @is_clear_of(sowing, treatment) or risks.any(risk => risk.treatment == treatment)
+  }
+
+  names_all and every risk in risks {
+    @treatments.has(risk.treatment)
+      and not @is_clear_of(sowing, risk.treatment)
+      and @is_explained_by(sowing, risk)
+  }
+}
+
 fn Farm.exposed_soils(self, sowing: Sowing, treatment: Treatment) -> List<Soil> {
   claim every soil: Soil { result.has(soil) == @exposes(sowing, treatment, soil) }
 
@@ -156,17 +169,7 @@ fn Farm.risk(self, sowing: Sowing, treatment: Treatment) -> Risk? {
 
 pub fn Farm.risks(self, sowing: Sowing) -> List<Risk> {
   claim result.is_empty() == @passes(sowing)
-
-  // Every treatment that's responsible is named, and no other.
-  claim every treatment in @treatments {
-    @is_clear_of(sowing, treatment) or result.any(risk => risk.treatment == treatment)
-  }
-
-  claim every risk in result {
-    @treatments.has(risk.treatment) and not @is_clear_of(sowing, risk.treatment)
-  }
-
-  claim every risk in result { @is_explained_by(sowing, risk) }
+  claim @has_risks(sowing, result)
 
   @treatments.filter_map(treatment => @risk(sowing, treatment))
 }

@@ -1,6 +1,6 @@
 // Words the result for the farmer.
-import ./check { Farm, Risk, Sowing, Unmet }
-import ./labels { TimeLeft }
+import ./check { Farm, Sowing, Unmet }
+import ./needs { Needs, Verdict }
 import ./rain { Millimeters, UnreadDays }
 
 pub data Report { text: Text, all_pass: Bool }
@@ -10,9 +10,9 @@ pub fn Report.new(farm: Farm, plan: [Sowing]) -> Report {
 
   var text = "", risky_count = 0
   for sowing in plan {
-    risks = farm.risks(sowing)
-    if not risks.is_empty() { risky_count += 1 }
-    text += describe_sowing(farm, sowing, risks)
+    verdict = Verdict(farm, sowing)
+    if not verdict.risks.is_empty() { risky_count += 1 }
+    text += describe_sowing(farm, sowing, verdict)
   }
 
   Report { text: text + summary(risky_count, plan.size), all_pass: risky_count == 0 }
@@ -23,12 +23,12 @@ fn summary(risky_count: Int, total: Int) -> Text {
   "\n{total.with_noun("sowing")} checked: {risky_count.with_commas()} risky, {(total - risky_count).with_commas()} ok.\n"
 }
 
-fn describe_sowing(farm: Farm, sowing: Sowing, risks: [Risk]) -> Text {
+fn describe_sowing(farm: Farm, sowing: Sowing, verdict: Verdict) -> Text {
   heading = "{sowing.date}  {sowing.crop} in {sowing.field}"
-  if risks.is_empty() { return "ok     {heading}\n" }
+  if verdict.risks.is_empty() { return "ok     {heading}\n" }
 
-  var text = "RISKY  {heading}: needs {needs(risks)}\n"
-  for risk in risks {
+  var text = "RISKY  {heading}: needs {describe_needs(verdict.needs)}\n"
+  for risk in verdict.risks {
     treatment = risk.treatment
     text += "  {treatment.product}, applied to {treatment.field} on {treatment.date}"
     text += " (treatments.csv line {treatment.line})\n"
@@ -42,27 +42,18 @@ fn describe_sowing(farm: Farm, sowing: Sowing, risks: [Risk]) -> Text {
   text
 }
 
-// Waits run side by side, so the sowing needs the longest of them and not their sum.
-fn needs(risks: [Risk]) -> Text {
-  waits = risks.flat_map(risk => risk.unmet.map(unmet => unmet.wait))
+fn describe_needs(needs: Needs) -> Text {
   var parts = List<Text>()
-  if waits.any(wait => wait.time_left is :past_year_9999) {
-    parts.push("a date after the year 9999")
-  } else if waits.filter_map(wait => day_count(wait.time_left)).max() is some(days) {
-    parts.push(days.with_noun("more day"))
+  match needs.time_left {
+    :served => {}
+    :days(count, _) => parts.push(count.with_noun("more day"))
+    :past_year_9999 => parts.push("a date after the year 9999")
   }
 
-  if waits.map(wait => wait.rain_left).max() is some(most) and most > 0 {
-    parts.push("{in_mm(most)} more rain")
-  }
-
-  if risks.any(risk => not risk.unlabeled.is_empty()) { parts.push("a missing label condition") }
+  if needs.rain_left > 0 { parts.push("{in_mm(needs.rain_left)} more rain") }
+  if needs.lacks_label { parts.push("a missing label condition") }
 
   parts.join(" and ")
-}
-
-fn day_count(time_left: TimeLeft) -> Int? {
-  if time_left is :days(count, _) { count } else { none }
 }
 
 fn describe_unmet(unmet: Unmet, unread: UnreadDays) -> Text {

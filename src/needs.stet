@@ -1,0 +1,215 @@
+// What a sowing still needs, with all of its risks taken together.
+import time { Date }
+import ./check { Farm, Risk, Sowing }
+import ./labels { TimeLeft, have_months_passed, is_met }
+import ./names { Soil }
+import ./rain { Millimeters, counted_rain }
+
+pub data Needs { time_left: TimeLeft, rain_left: Millimeters, lacks_label: Bool }
+
+// Whether the months of every condition that the sowing has to meet have passed by this day.
+spec fn has_enough_time(farm: Farm, sowing: Sowing, day: Date) -> Bool {
+  every treatment in farm.treatments {
+    every condition in farm.labels {
+      if farm.must_meet(sowing, treatment, condition) {
+        have_months_passed(condition.months, treatment.date, day)
+      }
+    }
+  }
+}
+
+// Whether every such condition would have its rain, after `more` thousandths of a millimeter.
+spec fn has_enough_rain(farm: Farm, sowing: Sowing, more: Int) -> Bool {
+  every treatment in farm.treatments {
+    every condition in farm.labels {
+      if farm.must_meet(sowing, treatment, condition) {
+        counted_rain(farm.rain.readings, treatment.date, sowing.date) + more >= condition.rain.units
+      }
+    }
+  }
+}
+
+// Whether a wait that's counted from `sown` has ended by `day`.
+spec fn is_over_by(time_left: TimeLeft, sown: Date, day: Date) -> Bool {
+  match time_left {
+    :served => true
+    :days(count, _) => time.days_between(sown, day) >= count
+    :past_year_9999 => false
+  }
+}
+
+// The days and the rain are enough for every treatment at once, and any less wouldn't be.
+pub spec fn Needs.is_exact(self, farm: Farm, sowing: Sowing) -> Bool {
+  has_exact_days = every day: Date {
+    if day >= sowing.date {
+      has_enough_time(farm, sowing, day) == is_over_by(@time_left, sowing.date, day)
+    }
+  }
+
+  has_exact_rain = every more: Int {
+    if more >= 0 {
+      has_enough_rain(farm, sowing, more) == (more >= @rain_left.units)
+    }
+  }
+
+  lacks_label = any treatment in farm.treatments {
+    any soil: Soil { farm.is_unlabeled(sowing, treatment, soil) }
+  }
+
+  has_exact_days and has_exact_rain and @rain_left >= 0 and @lacks_label == lacks_label
+}
+
+// Orders waits from the shortest to the longest.
+fn length(time_left: TimeLeft) -> (Int, Int) {
+  match time_left {
+    :served => (0, 0)
+    :days(count, _) => (1, count)
+    :past_year_9999 => (2, 0)
+  }
+}
+
+spec fn Needs.is_most_of(self, risks: [Risk]) -> Bool {
+  covers_all = every risk in risks {
+    every unmet in risk.unmet {
+      length(unmet.wait.time_left) <= length(@time_left) and unmet.wait.rain_left <= @rain_left
+    }
+  }
+
+  has_real_time = @time_left is :served or any risk in risks {
+    any unmet in risk.unmet { unmet.wait.time_left == @time_left }
+  }
+
+  has_real_rain = @rain_left == 0 or any risk in risks {
+    any unmet in risk.unmet { unmet.wait.rain_left == @rain_left }
+  }
+
+  covers_all
+    and has_real_time
+    and has_real_rain
+    and @rain_left >= 0
+    and @lacks_label == any risk in risks { not risk.unlabeled.is_empty() }
+}
+
+// Waits run side by side, so the sowing needs the longest of them and not their sum.
+fn Needs.new(risks: [Risk]) -> Needs {
+  claim result.is_most_of(risks)
+
+  waits = risks.flat_map(risk => risk.unmet.map(unmet => unmet.wait))
+  prove every risk in risks {
+    every unmet in risk.unmet { waits.has(unmet.wait) }
+  }
+
+  prove every wait in waits {
+    any risk in risks {
+      any unmet in risk.unmet { unmet.wait == wait }
+    }
+  }
+
+  var time_left = TimeLeft.served, rain_left: Millimeters = 0
+  for at, wait in waits {
+    invariant every done in waits[..at] {
+      length(done.time_left) <= length(time_left) and done.rain_left <= rain_left
+    }
+
+    invariant time_left is :served or any done in waits { done.time_left == time_left }
+    invariant rain_left == 0 or any done in waits { done.rain_left == rain_left }
+    invariant rain_left >= 0
+
+    if length(wait.time_left) > length(time_left) { time_left = wait.time_left }
+    rain_left = max(rain_left, wait.rain_left)
+  }
+
+  Needs { time_left, rain_left, lacks_label: risks.any(risk => not risk.unlabeled.is_empty()) }
+}
+
+pub data Verdict { risks: List<Risk>, needs: Needs }
+
+pub fn Verdict.new(farm: Farm, sowing: Sowing) -> Verdict {
+  claim farm.has_risks(sowing, result.risks)
+  claim result.needs.is_exact(farm, sowing)
+
+  risks = farm.risks(sowing)
+  needs = Needs(risks)
+  prove every day: Date {
+    if day >= sowing.date {
+      has_enough_time(farm, sowing, day) == is_over_by(needs.time_left, sowing.date, day)
+    }
+  } by {
+    longest_time_is_exact(farm, sowing, risks, needs, day)
+  }
+
+  prove every more: Int {
+    if more >= 0 {
+      has_enough_rain(farm, sowing, more) == (more >= needs.rain_left.units)
+    }
+  } by {
+    most_rain_is_exact(farm, sowing, risks, needs, more)
+  }
+
+  proof lacking_label_is_exact(farm, sowing, risks, needs)
+  Verdict { risks, needs }
+}
+
+proof fn time_left_is_over_when_months_pass(
+  time_left: TimeLeft,
+  months: Int,
+  treated: Date,
+  sown: Date,
+  day: Date,
+) {
+  require time_left.is_exact(months, treated, sown) and day >= sown
+  claim have_months_passed(months, treated, day) == is_over_by(time_left, sown, day)
+
+  if time_left is :days(_, ends) { time.epoch_day_is_monotonic(day, ends) }
+}
+
+proof fn longest_time_is_exact(farm: Farm, sowing: Sowing, risks: [Risk], needs: Needs, day: Date) {
+  require farm.has_risks(sowing, risks) and needs.is_most_of(risks) and day >= sowing.date
+  claim has_enough_time(farm, sowing, day) == is_over_by(needs.time_left, sowing.date, day)
+
+  prove every risk in risks {
+    every unmet in risk.unmet {
+      have_months_passed(unmet.condition.months, risk.treatment.date, day)
+        == is_over_by(unmet.wait.time_left, sowing.date, day)
+    }
+  } by {
+    time_left_is_over_when_months_pass(
+      unmet.wait.time_left, unmet.condition.months, risk.treatment.date, sowing.date, day,
+    )
+  }
+
+  unmet_conditions_are_listed(farm, sowing, risks)
+}
+
+proof fn most_rain_is_exact(farm: Farm, sowing: Sowing, risks: [Risk], needs: Needs, more: Int) {
+  require farm.has_risks(sowing, risks) and needs.is_most_of(risks) and more >= 0
+  claim has_enough_rain(farm, sowing, more) == (more >= needs.rain_left.units)
+
+  unmet_conditions_are_listed(farm, sowing, risks)
+}
+
+proof fn lacking_label_is_exact(farm: Farm, sowing: Sowing, risks: [Risk], needs: Needs) {
+  require farm.has_risks(sowing, risks) and needs.is_most_of(risks)
+  claim needs.lacks_label == any treatment in farm.treatments {
+    any soil: Soil { farm.is_unlabeled(sowing, treatment, soil) }
+  }
+
+  prove every risk in risks {
+    if not risk.unlabeled.is_empty() {
+      farm.is_unlabeled(sowing, risk.treatment, risk.unlabeled[0])
+    }
+  }
+}
+
+proof fn unmet_conditions_are_listed(farm: Farm, sowing: Sowing, risks: [Risk]) {
+  require farm.has_risks(sowing, risks)
+  claim every treatment in farm.treatments {
+    every condition in farm.labels {
+      if farm.must_meet(sowing, treatment, condition) {
+        is_met(condition, farm.rain.readings, treatment.date, sowing.date) or any risk in risks {
+          risk.treatment == treatment and any unmet in risk.unmet { unmet.condition == condition }
+        }
+      }
+    }
+  }
+}
