@@ -14,6 +14,9 @@ SPEC.md leaves these open. Each has the answer that the program gives today.
 - **When does a month from the 31st end, if the next month is shorter?** On that month's last day.
 - **Can a farm have several rain gauges, or a label several rates?** No. One rain record covers the
   farm, and a product whose wait depends on its rate takes a name for each rate.
+- **Should a wait allow for a treatment or a change that's dated after the planned sowing?** It
+  doesn't, since neither counts against the planned date. But a sowing that's put off could run into
+  one, and rule 6 would then be false, so the report says to check again with the new date.
 - **Does a reading that's dated in the future count?** Yes. The program doesn't look at today's date,
   so a forecast that's entered in rain.csv is taken as rain that fell.
 

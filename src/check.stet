@@ -16,7 +16,7 @@ pub data Unmet { condition: Condition, wait: Wait }
 pub data Risk { treatment: Treatment, unmet: List<Unmet>, unlabeled: List<Soil> }
 
 // Whether the crop would go into ground of this soil that had the treatment.
-spec fn Farm.exposes(self, sowing: Sowing, treatment: Treatment, soil: Soil) -> Bool {
+pub spec fn Farm.exposes(self, sowing: Sowing, treatment: Treatment, soil: Soil) -> Bool {
   treatment.date <= sowing.date
     and any treated in treatment.plots { @land.carries(soil, treated, sowing.plot) }
 }

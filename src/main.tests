@@ -53,6 +53,21 @@ test "the days and rain that the report asks for are just enough" with scenarios
   })
 }
 
+test "the report warns if waiting would run into a later treatment or join" with scenarios {
+  (file_name, row) = each(
+    ("treatments.csv", "2027-05-01,Home Block,Lingerol"),
+    ("changes.csv", "2027-05-01,Home Block; Long Acre,Home Block"),
+  )
+  with_example(() => {
+    add_rows("rain.csv", "2027-01-01,100")
+    add_rows(file_name, row)
+    planned = check_plan("2027-04-20,Home Block,canola").stdout
+    expect planned.contains("needs 52 more days\n")
+    expect planned.contains("later treatment or change, so check again with the new date\n")
+    expect check_plan("2027-06-11,Home Block,canola").exit_code == 1
+  })
+}
+
 test "a wait that outlasts the calendar is risky" with scenarios {
   with_example(() => {
     add_rows("labels.csv", "Quickfade,oats,any,9223372036854775807,9000000000000000")

@@ -139,3 +139,8 @@ pub fn World.culprits(self, field: FieldName, crop: CropName, sown: Date) -> Lis
 
   culprits
 }
+
+pub fn World.is_touched_after(self, field: FieldName, sown: Date) -> Bool {
+  @sprays.any(spray => spray.field == field and spray.date > sown)
+    or @redraws.any(redraw => redraw.from.has(field) and redraw.date > sown)
+}

@@ -3,7 +3,7 @@ import time { Date }
 import ./check { Farm, Risk, Sowing }
 import ./labels { TimeLeft, have_months_passed, is_met }
 import ./names { Soil }
-import ./rain { Millimeters, counted_rain }
+import ./rain { Millimeters, RainRecord, Reading, counted_rain }
 
 pub data Needs { time_left: TimeLeft, rain_left: Millimeters, lacks_label: Bool }
 
@@ -122,11 +122,31 @@ fn Needs.new(risks: [Risk]) -> Needs {
   Needs { time_left, rain_left, lacks_label: risks.any(risk => not risk.unlabeled.is_empty()) }
 }
 
-pub data Verdict { risks: List<Risk>, needs: Needs }
+// Whether the sowing's ground is treated again after its date, or goes into another field. Neither
+// counts against the planned date, but a sowing that's put off could run into them.
+spec fn has_later_records(farm: Farm, sowing: Sowing) -> Bool {
+  is_treated_later = any treatment in farm.treatments {
+    treatment.date > sowing.date
+      and any treated in treatment.plots { farm.land.holds(sowing.plot, treated) }
+  }
+
+  is_treated_later or any plot in farm.land.plots { plot.parts.has(sowing.plot) }
+}
+
+fn find_later_records(farm: Farm, sowing: Sowing) -> Bool {
+  farm.land.plots.any(plot => plot.parts.has(sowing.plot)) or farm.treatments.any(treatment => {
+    treatment.date > sowing.date
+      and treatment.plots.any(treated => farm.land.holds(sowing.plot, treated))
+  })
+}
+
+// `must_recheck` warns that meeting `needs` may not be enough.
+pub data Verdict { risks: List<Risk>, needs: Needs, must_recheck: Bool }
 
 pub fn Verdict.new(farm: Farm, sowing: Sowing) -> Verdict {
   claim farm.has_risks(sowing, result.risks)
   claim result.needs.is_exact(farm, sowing)
+  claim result.must_recheck == (not farm.passes(sowing) and has_later_records(farm, sowing))
 
   risks = farm.risks(sowing)
   needs = Needs(risks)
@@ -147,7 +167,56 @@ pub fn Verdict.new(farm: Farm, sowing: Sowing) -> Verdict {
   }
 
   proof lacking_label_is_exact(farm, sowing, risks, needs)
-  Verdict { risks, needs }
+  must_recheck = not risks.is_empty() and find_later_records(farm, sowing)
+  Verdict { risks, needs, must_recheck }
+}
+
+// A farmer who does as the report says doesn't sow too soon. With no warning and no missing label,
+// the sowing passes once it's put off by those days, and that much more rain has been recorded.
+pub proof fn waiting_is_enough(
+  farm: Farm,
+  sowing: Sowing,
+  needs: Needs,
+  wetter: RainRecord,
+  new_readings: [Reading],
+  last_treated: Date,
+  new_date: Date,
+) {
+  require needs.is_exact(farm, sowing) and not needs.lacks_label
+  require not has_later_records(farm, sowing)
+  require new_date >= sowing.date and is_over_by(needs.time_left, sowing.date, new_date)
+  require wetter.readings == farm.rain.readings + new_readings
+  require every treatment in farm.treatments {
+    if any soil: Soil { farm.exposes(sowing, treatment, soil) } { treatment.date <= last_treated }
+  }
+
+  require counted_rain(new_readings, last_treated, new_date) >= needs.rain_left.units
+  claim Farm { ..farm, rain: wetter }.passes(Sowing { ..sowing, date: new_date })
+
+  prove has_enough_time(farm, sowing, new_date)
+  prove has_enough_rain(farm, sowing, needs.rain_left.units)
+  prove every treatment in farm.treatments {
+    if treatment.date <= last_treated {
+      counted_rain(wetter.readings, treatment.date, new_date)
+        >= counted_rain(farm.rain.readings, treatment.date, sowing.date) + needs.rain_left.units
+    }
+  } by {
+    longer_wait_has_no_less_rain(
+      farm.rain.readings, treatment.date, sowing.date, treatment.date, new_date,
+    )
+    longer_wait_has_no_less_rain(new_readings, last_treated, new_date, treatment.date, new_date)
+  }
+}
+
+proof fn longer_wait_has_no_less_rain(
+  readings: [Reading],
+  start: Date,
+  end: Date,
+  earlier: Date,
+  later: Date,
+) {
+  require earlier <= start and end <= later
+  claim counted_rain(readings, start, end) <= counted_rain(readings, earlier, later)
 }
 
 proof fn time_left_is_over_when_months_pass(

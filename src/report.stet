@@ -39,6 +39,10 @@ fn describe_sowing(farm: Farm, sowing: Sowing, verdict: Verdict) -> Text {
     }
   }
 
+  if verdict.must_recheck {
+    text += "  this ground has a later treatment or change, so check again with the new date\n"
+  }
+
   text
 }
 

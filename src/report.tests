@@ -172,6 +172,10 @@ fn expected_sowing(world: World, planned: Planned) -> List<Text> {
 
   var lines: List<Text> = ["RISKY  {heading}: needs {wanted.join(" and ")}"]
   for culprit in culprits { lines += expected_culprit(world, planned.crop, culprit) }
+  if world.is_touched_after(planned.field, planned.date) {
+    lines.push("  this ground has a later treatment or change, so check again with the new date")
+  }
+
   lines
 }
 
@@ -207,7 +211,9 @@ test "the generated farms reach every kind of cell, and every line that a near d
     seen += checked.text + as_csv(:labels, world, plan) + as_csv(:rain, world, plan)
   }
 
-  in_reports = ["ok  ", "days short", "0.001 mm short", "readings missing", "not yet", "unknown"]
+  in_reports = [
+    "ok  ", "days short", "0.001 mm short", "readings missing", "not yet", "unknown", "again",
+  ]
   in_sheets = [",\n", ".254\n", "canola;", "loam;", ",other,", ",any,"]
   for wanted in in_reports { expect seen.contains(wanted) }
   for wanted in in_sheets { expect seen.contains(wanted) }
