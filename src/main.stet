@@ -4,6 +4,7 @@
 import cli
 import io
 import system
+import ./check { Farm, Sowing }
 import ./records
 import ./report { Report }
 
@@ -21,6 +22,18 @@ fn report_error(exit_code: u8, message: Str) -> u8 {
   io.report(exit_code, "too-soon-to-sow: {system.unquoted_line(message)}")
 }
 
+// Returns the exit code.
+fn print_report(farm: Farm, plan: [Sowing]) -> u8 {
+  claim if succeeds { io.printed() == Report(farm, plan).text }
+  claim if succeeds {
+    result == if every sowing in plan { farm.passes(sowing) } { 0 } else { 1 }
+  }
+
+  checked = Report(farm, plan)
+  io.with_stdout(print => print(checked.text))
+  if checked.all_pass { 0 } else { 1 }
+}
+
 fn main() -> u8 {
   options = cli.read<Options>("too-soon-to-sow") catch e { return cli.report(e) }
   folder = options.folder.path()
@@ -28,10 +41,7 @@ fn main() -> u8 {
     return report_error(2, "{e}")
   }
 
-  checked = Report(loaded.farm, loaded.plan)
-  io.with_stdout(print => print(checked.text)) catch e {
-    return report_error(3, "the output is incomplete: {e}")
+  print_report(loaded.farm, loaded.plan) catch e {
+    report_error(3, "the output is incomplete: {e}")
   }
-
-  if checked.all_pass { 0 } else { 1 }
 }

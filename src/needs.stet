@@ -124,7 +124,7 @@ fn Needs.new(risks: [Risk]) -> Needs {
 
 // Whether the sowing's ground is treated again after its date, or goes into another field. Neither
 // counts against the planned date, but a sowing that's put off could run into them.
-spec fn has_later_records(farm: Farm, sowing: Sowing) -> Bool {
+pub spec fn has_later_records(farm: Farm, sowing: Sowing) -> Bool {
   is_treated_later = any treatment in farm.treatments {
     treatment.date > sowing.date
       and any treated in treatment.plots { farm.land.holds(sowing.plot, treated) }

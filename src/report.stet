@@ -1,6 +1,6 @@
 // Words the result for the farmer.
-import ./check { Farm, Sowing, Unmet }
-import ./needs { Needs, Verdict }
+import ./check { Farm, Risk, Sowing, Unmet }
+import ./needs { Needs, Verdict, has_later_records }
 import ./rain { Millimeters, UnreadDays }
 
 pub data Report { text: Text, all_pass: Bool }
@@ -8,11 +8,16 @@ pub data Report { text: Text, all_pass: Bool }
 pub fn Report.new(farm: Farm, plan: [Sowing]) -> Report {
   claim result.all_pass == every sowing in plan { farm.passes(sowing) }
 
+  // Each sowing has its entry, in the plan's order, and the totals count those that don't pass.
+  claim result.text
+    == plan.flat_map(sowing => entry(farm, sowing).text.bytes)
+      + summary(plan.count(sowing => not farm.passes(sowing)), plan.size)
+
   var text = "", risky_count = 0
   for sowing in plan {
-    verdict = Verdict(farm, sowing)
-    if not verdict.risks.is_empty() { risky_count += 1 }
-    text += describe_sowing(farm, sowing, verdict)
+    checked = entry(farm, sowing)
+    if not checked.all_pass { risky_count += 1 }
+    text += checked.text
   }
 
   Report { text: text + summary(risky_count, plan.size), all_pass: risky_count == 0 }
@@ -23,12 +28,42 @@ fn summary(risky_count: Int, total: Int) -> Text {
   "\n{total.with_noun("sowing")} checked: {risky_count.with_commas()} risky, {(total - risky_count).with_commas()} ok.\n"
 }
 
-fn describe_sowing(farm: Farm, sowing: Sowing, verdict: Verdict) -> Text {
+const recheck_warning =
+  "  this ground has a later treatment or change, so check again with the new date\n"
+
+// The part of the report that's about one sowing.
+fn entry(farm: Farm, sowing: Sowing) -> Report {
+  claim result.all_pass == farm.passes(sowing)
+  claim if farm.passes(sowing) {
+    result.text == "ok     {sowing.date}  {sowing.crop} in {sowing.field}\n"
+  }
+
+  claim if not farm.passes(sowing) {
+    any needs: Needs {
+      needs.is_exact(farm, sowing)
+        and result.text.starts_with(
+          "RISKY  {sowing.date}  {sowing.crop} in {sowing.field}: needs {describe_needs(needs)}\n"
+        )
+    }
+  }
+
+  claim if not farm.passes(sowing) and has_later_records(farm, sowing) {
+    result.text.ends_with(recheck_warning)
+  }
+
+  verdict = Verdict(farm, sowing)
   heading = "{sowing.date}  {sowing.crop} in {sowing.field}"
-  if verdict.risks.is_empty() { return "ok     {heading}\n" }
+  if verdict.risks.is_empty() { return Report { text: "ok     {heading}\n", all_pass: true } }
 
   var text = "RISKY  {heading}: needs {describe_needs(verdict.needs)}\n"
-  for risk in verdict.risks {
+  text += describe_risks(farm, sowing, verdict.risks)
+  if verdict.must_recheck { text += recheck_warning }
+  Report { text, all_pass: false }
+}
+
+fn describe_risks(farm: Farm, sowing: Sowing, risks: [Risk]) -> Text {
+  var text = ""
+  for risk in risks {
     treatment = risk.treatment
     text += "  {treatment.product}, applied to {treatment.field} on {treatment.date}"
     text += " (treatments.csv line {treatment.line})\n"
@@ -39,14 +74,26 @@ fn describe_sowing(farm: Farm, sowing: Sowing, verdict: Verdict) -> Text {
     }
   }
 
-  if verdict.must_recheck {
-    text += "  this ground has a later treatment or change, so check again with the new date\n"
-  }
-
   text
 }
 
+// Puts "and" between two phrases, unless one is empty.
+spec fn both(first: [u8], second: [u8]) -> [u8] {
+  if first.is_empty() or second.is_empty() { first + second } else { first + " and " + second }
+}
+
 fn describe_needs(needs: Needs) -> Text {
+  spec days = match needs.time_left {
+    :served => ""
+    :days(count, _) => decimal_with_commas(count)
+      + if count == 1 { " more day" } else { " more days" }
+    :past_year_9999 => "a date after the year 9999"
+  }
+
+  spec rain = if needs.rain_left > 0 { in_mm(needs.rain_left) + " more rain" } else { "" }
+  spec label = if needs.lacks_label { "a missing label condition" } else { "" }
+  claim result == both(both(days, rain), label)
+
   var parts = List<Text>()
   match needs.time_left {
     :served => {}
