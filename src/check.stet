@@ -22,7 +22,7 @@ pub spec fn Farm.exposes(self, sowing: Sowing, treatment: Treatment, soil: Soil)
 }
 
 // Whether the label covers this crop and soil, and every condition that it gives for them is met.
-spec fn Farm.allows(self, sowing: Sowing, treatment: Treatment, soil: Soil) -> Bool {
+pub spec fn Farm.allows(self, sowing: Sowing, treatment: Treatment, soil: Soil) -> Bool {
   @labels.any(condition => is_applicable(condition, @labels, treatment.product, sowing.crop, soil))
     and every condition in @labels {
       if is_applicable(condition, @labels, treatment.product, sowing.crop, soil) {

@@ -430,3 +430,70 @@ pub fn Fields.sown_plot(self, field: Field, date: Date) -> PlotId? {
   day = Int(date.day_number())
   @spans[field].first_where(span => span.includes(day) and span.ended != day)?.plot
 }
+
+// Whether some ground that was called `from` at the end of day `since` is in `field` at the end of
+// `day`. It goes by the rows of changes.csv alone, a day at a time, and knows nothing of plots.
+pub spec fn flows(changes: [Change], from: Field, since: Int, field: Field, day: Int) -> Bool {
+  decreases day - since
+
+  if day <= since { return day == since and field == from }
+  if not is_changed(changes, field, day) { return flows(changes, from, since, field, day - 1) }
+  any change in changes {
+    change.day() == day
+      and change.to.has(field)
+      and any part in change.from { flows(changes, from, since, part, day - 1) }
+  }
+}
+
+// If `flows` were never true, the lemma below would promise nothing.
+pub proof fn every_part_flows(changes: [Change], change: Change, part: Field, whole: Field) {
+  require changes.has(change) and change.from.has(part) and change.to.has(whole)
+  claim flows(changes, part, change.day() - 1, whole, change.day())
+}
+
+// No chain of splits, joins and new names loses track of ground.
+pub proof fn ground_is_never_lost(
+  fields: Fields,
+  entries: Map<Field, FieldEntry>,
+  changes: [Change],
+  from: Field,
+  since: Int,
+  field: Field,
+  day: Int,
+  plot: PlotId,
+) {
+  require fields.follows(entries, changes) and fields.stands_for(field, day, plot)
+  require flows(changes, from, since, field, day)
+  claim any earlier: PlotId {
+    fields.stands_for(from, since, earlier) and fields.land.holds(plot, earlier)
+  }
+
+  decreases day - since
+
+  spec goal = any earlier: PlotId {
+    fields.stands_for(from, since, earlier) and fields.land.holds(plot, earlier)
+  }
+
+  if day <= since { return }
+  if not is_changed(changes, field, day) {
+    prove fields.is_steady(field, day)
+    ground_is_never_lost(fields, entries, changes, from, since, field, day - 1, plot)
+    return
+  }
+
+  prove every change in changes {
+    every at, part in change.from {
+      if change.day() == day
+          and change.to.has(field)
+          and flows(changes, from, since, part, day - 1) {
+        goal
+      }
+    }
+  } by {
+    prove fields.has_applied(change, entries)
+    has_one_plot(fields, field, day, plot)
+    parts = fields.land.plots[plot].parts
+    prove fields.are_parts_of(parts, change)
+    ground_is_never_lost(fields, entries, changes, from, since, part, day - 1, parts[at])
+  }
+}

@@ -2,16 +2,98 @@
 import time { Date }
 import unicode
 import ./check { Farm, Sowing, Treatment }
-import ./fields { Change, FieldEntry, Fields, HistoryError }
+import ./fields { Change, FieldEntry, Fields, HistoryError, flows, ground_is_never_lost }
 import ./labels { Condition, Crops, Months, RequiredRain, Soils }
+import ./land { PlotId, held_ground_has_a_soil }
 import ./names { Crop, Field, Product, Soil }
 import ./rain { DailyRain, Millimeters, RainRecord, Reading }
 import ./sheet { InputError, Row, Sheet }
 
-pub data Records { farm: Farm, plan: List<Sowing> }
+// What fields.csv and changes.csv said, and the fields that were worked out from them.
+spec data Origin { entries: Map<Field, FieldEntry>, changes: List<Change>, fields: Fields }
+
+pub type Records {
+  pub readonly farm: Farm,
+  pub readonly plan: List<Sowing>,
+  origin: ProofOnly<Origin>,
+}
+  claim @origin.fields.follows(@origin.entries, @origin.changes)
+  claim identical(@farm.land, @origin.fields.land)
+  // Each treatment and each sowing is on the ground that its field's name meant on its day.
+  claim every treatment in @farm.treatments { is_placed(treatment, @origin.fields) }
+  claim every sowing in @plan {
+    @origin.fields.stands_for(sowing.field, sowing.date.day_number(), sowing.plot)
+  }
+
+spec fn is_placed(treatment: Treatment, fields: Fields) -> Bool {
+  day = treatment.date.day_number()
+  not treatment.plots.is_empty() and every plot: PlotId {
+    treatment.plots.has(plot)
+      == (fields.stands_for(treatment.field, day - 1, plot)
+        or fields.stands_for(treatment.field, day, plot))
+  }
+}
+
+// By the names and dates in the records alone: if treated ground has come into a field, however it
+// was split, joined or renamed on the way, a crop passes there only if the label allows it.
+pub proof fn treated_ground_is_always_checked(
+  records: Records,
+  treatment: Treatment,
+  sowing: Sowing,
+  since: Int,
+) {
+  spec farm = records.farm
+
+  require farm.treatments.has(treatment) and records.plan.has(sowing)
+  require treatment.date <= sowing.date
+
+  // On the day of a change, the treatment may have come before it.
+  require treatment.date.day_number() - 1 <= since <= treatment.date.day_number()
+  require flows(
+    records.origin.changes,
+    treatment.field,
+    since,
+    sowing.field,
+    sowing.date.day_number(),
+  )
+
+  claim any soil: Soil {
+    farm.exposes(sowing, treatment, soil)
+      and (farm.allows(sowing, treatment, soil) or not farm.passes(sowing))
+  }
+
+  origin = records.origin
+  ground_is_never_lost(
+    origin.fields,
+    origin.entries,
+    origin.changes,
+    treatment.field,
+    since,
+    sowing.field,
+    sowing.date.day_number(),
+    sowing.plot,
+  )
+  prove any treated in treatment.plots { farm.land.holds(sowing.plot, treated) }
+  if treatment.plots.first_where(plot => farm.land.holds(sowing.plot, plot)) is some(treated) {
+    held_ground_has_a_soil(farm.land, treated, sowing.plot)
+  }
+}
 
 // `text_of` gives the contents of a sheet's file.
 pub fn load<E>(text_of: fn(Sheet) -> Text fails E) -> Records {
+  // No change, label, treatment or sowing is dropped on the way.
+  claim if succeeds {
+    every Sheet.rows(sheet, _) returned rows {
+      match sheet {
+        :changes => result.origin.changes.size == rows.size
+        :labels => result.farm.labels.size == rows.size
+        :treatments => result.farm.treatments.size == rows.size
+        :plan => result.plan.size == rows.size
+        :names | :fields | :rain => true
+      }
+    }
+  }
+
   var known = read_names(Sheet.names.rows(text_of(:names)))
   entries = read_fields(Sheet.fields.rows(text_of(:fields)), edit known)
   changes = Sheet.changes.rows(text_of(:changes)).map(row => read_change(row, known))
@@ -25,7 +107,7 @@ pub fn load<E>(text_of: fn(Sheet) -> Text fails E) -> Records {
   }
 
   plan = Sheet.plan.rows(text_of(:plan)).map(row => read_sowing(row, known, history))
-  Records { farm, plan }
+  Records { farm, plan, origin: proof_only(Origin { entries, changes, fields: history }) }
 }
 
 // What labels.csv writes in place of a list of names.
@@ -176,6 +258,8 @@ fn no_such_field(row: Row, field: Field, date: Date) -> InputError {
 }
 
 fn read_treatment(row: Row, known: KnownNames, history: Fields) -> Treatment {
+  claim if succeeds { is_placed(result, history) }
+
   date = row.date()
   field = Field(known.one(:field, row))
   plots = history.treated_plots(field, date)
@@ -184,6 +268,10 @@ fn read_treatment(row: Row, known: KnownNames, history: Fields) -> Treatment {
 }
 
 fn read_sowing(row: Row, known: KnownNames, history: Fields) -> Sowing {
+  claim if succeeds {
+    history.stands_for(result.field, result.date.day_number(), result.plot)
+  }
+
   date = row.date()
   field = Field(known.one(:field, row))
   plot = history.sown_plot(field, date) else fail no_such_field(row, field, date)

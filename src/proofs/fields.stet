@@ -1,4 +1,4 @@
-// The terms and lemmas that only the proof of `Fields.new` uses.
+// The terms and lemmas that only this module's proofs use.
 part of fields
 
 spec fn Fields.began_on(self, field: Field, day: Int) -> Bool {
@@ -66,4 +66,10 @@ proof fn stays_applied(
 
 proof fn is_steady_within_spans(fields: Fields, field: Field, day: Int) {
   claim fields.began_on(field, day) or fields.ended_on(field, day) or fields.is_steady(field, day)
+}
+
+proof fn has_one_plot(fields: Fields, field: Field, day: Int, plot: PlotId) {
+  require fields.stands_for(field, day, plot)
+  claim plot < fields.land.plots.size
+  claim every other: PlotId { other == plot or not fields.stands_for(field, day, other) }
 }
