@@ -231,9 +231,35 @@ fn parse_months(text: Str) -> Months? { Months.of(try text.to_int()) }
 fn parse_required_rain(text: Str) -> RequiredRain? { RequiredRain.of(try Millimeters.read(text)) }
 fn parse_daily_rain(text: Str) -> DailyRain? { DailyRain.of(try Millimeters.read(text)) }
 
+spec fn says(row: Row, reading: Reading) -> Bool {
+  row.is_filled("mm")
+    and (any cell: Text { row.holds("date", cell) and Date.read(cell) == reading.date })
+    and any cell: Text {
+      row.holds("mm", cell) and Millimeters.read(cell) is some(amount) and amount == reading.rain
+    }
+}
+
 fn read_rain(rows: [Row]) -> RainRecord {
+  // Each reading is what some row's cells say, so an empty cell or a missing row gives none.
+  claim if succeeds {
+    every reading in result.readings {
+      any row in rows { says(row, reading) }
+    }
+  }
+
+  // No reading is lost, which would ask for more rain than is needed.
+  claim if succeeds {
+    result.readings.size == rows.count(row => row.is_filled("mm"))
+  }
+
   var lines = Map<Date, Int>(), readings = List<Reading>()
-  for row in rows {
+  for at, row in rows {
+    invariant every reading in readings {
+      any done in rows { says(done, reading) }
+    }
+
+    invariant readings.size == rows[..at].count(done => done.is_filled("mm"))
+
     date = row.date()
     if lines.get(date) is some(line) { fail row.error("{date} is already on line {line}") }
     lines[date] = row.line
@@ -246,7 +272,10 @@ fn read_rain(rows: [Row]) -> RainRecord {
   }
 
   var record = RainRecord()
-  for reading in readings.sorted_by(each => each.date) {
+  in_order = readings.sorted_by(each => each.date)
+  for at, reading in in_order {
+    invariant record.readings == in_order[..at]
+
     if not record.add(reading) { panic("the readings are sorted, and no two share a date") }
   }
 

@@ -57,6 +57,14 @@ pub fn Row.error(self, message: Str) -> InputError {
   InputError { sheet: @sheet, line: @line, message }
 }
 
+pub spec fn Row.is_filled(self, column: Str) -> Bool {
+  @cells.get(column) is some(cell) and not cell.is_empty()
+}
+
+pub spec fn Row.holds(self, column: Str, text: Str) -> Bool {
+  @cells.get(column) is some(cell) and cell == text
+}
+
 pub fn Row.is_blank(self, column: Str) -> Bool { @cells[column].is_empty() }
 
 pub fn Row.text(self, column: Str) -> Text {
