@@ -45,12 +45,30 @@ fn Sheet.parse_rows(self, text: Str) -> List<Row> {
   while reader.next() {
     // A spreadsheet saves an empty row as a line of commas.
     if reader.row.all(cell => cell.is_blank()) { continue }
+    if hides_rows(reader.row) {
+      message = "a quote here isn't closed until a later row; remove both quotes"
+      fail InputError { sheet: self, line: reader.line, message }
+    }
+
     var cells = Map<Text, Text>()
     for at in positions { cells[reader.names[at]] = unicode.trim(reader.row[at]) }
     rows.push(Row { sheet: self, line: reader.line, cells })
   }
 
   rows
+}
+
+// Two stray quotes in one column, such as ditto marks among the notes, are valid CSV: all that lies
+// between them is one cell, and the treatments in it would go unchecked. Such a cell begins with
+// the rest of one row, and ends with the start of another.
+fn hides_rows(cells: [Text]) -> Bool {
+  for at, cell in cells {
+    (first_line, some(_)) = cell.cut('\n') else continue
+    (_, some(last_line)) = cell.cut_last('\n') else continue
+    if first_line.count(",") == cells.size - 1 - at and last_line.count(",") == at { return true }
+  }
+
+  false
 }
 
 pub fn Row.error(self, message: Str) -> InputError {

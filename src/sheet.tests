@@ -39,3 +39,18 @@ test "a missing column is refused even if there are no rows" {
   expect message_for(each("", "from,to\n", "2026-03-01,A,B\n"))
     == `changes.csv line 1: there's no "date" column; the first row needs date,from,to`
 }
+
+test "rows that two ditto marks would hide inside a cell are refused" {
+  text = each(
+    "date,from,to,notes\n2026-03-01,A,B,\"\n2026-04-01,C,D,\"\n",
+    "date,notes,from,to\r\n2026-03-01,\",A,B\r\n\r\n2026-04-01,x,C,D\r\n2026-05-01,\",E,F\r\n",
+    "notes,date,from,to\n\"tall,2026-03-01,A,B\nweeds 4\",2026-04-01,C,D\n",
+  )
+  expect message_for(text)
+    == "changes.csv line 2: a quote here isn't closed until a later row; remove both quotes"
+}
+
+test "a note can have several lines" {
+  note = each("sold\nin spring", "fence moved,\nby us, in spring", "a, b, c, d")
+  expect message_for("date,from,to,notes\n2026-03-01,A,B,\"{note}\"\n") == "accepted"
+}
