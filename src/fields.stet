@@ -169,8 +169,6 @@ pub fn Fields.new(entries: Map<Field, FieldEntry>, changes: [Change]) -> Fields 
     every day: Int {
       is_changed(changes, field, day) or fields.is_steady(field, day)
     }
-  } by {
-    is_steady_within_spans(fields, field, day)
   }
 
   fields
@@ -476,7 +474,6 @@ pub proof fn ground_is_never_lost(
 
   if day <= since { return }
   if not is_changed(changes, field, day) {
-    prove fields.is_steady(field, day)
     ground_is_never_lost(fields, entries, changes, from, since, field, day - 1, plot)
     return
   }
@@ -490,10 +487,8 @@ pub proof fn ground_is_never_lost(
       }
     }
   } by {
-    prove fields.has_applied(change, entries)
     has_one_plot(fields, field, day, plot)
     parts = fields.land.plots[plot].parts
-    prove fields.are_parts_of(parts, change)
     ground_is_never_lost(fields, entries, changes, from, since, part, day - 1, parts[at])
   }
 }

@@ -1,4 +1,6 @@
 // What a sowing still needs, with all of its risks taken together.
+part proofs/needs
+
 import time { Date }
 import ./check { Farm, Risk, Sowing }
 import ./labels { TimeLeft, have_months_passed, is_met }
@@ -106,15 +108,7 @@ fn Needs.new(risks: [Risk]) -> Needs {
   }
 
   var time_left = TimeLeft.served, rain_left: Millimeters = 0
-  for at, wait in waits {
-    invariant every done in waits[..at] {
-      length(done.time_left) <= length(time_left) and done.rain_left <= rain_left
-    }
-
-    invariant time_left is :served or any done in waits { done.time_left == time_left }
-    invariant rain_left == 0 or any done in waits { done.rain_left == rain_left }
-    invariant rain_left >= 0
-
+  for wait in waits {
     if length(wait.time_left) > length(time_left) { time_left = wait.time_left }
     rain_left = max(rain_left, wait.rain_left)
   }
@@ -193,92 +187,11 @@ pub proof fn waiting_is_enough(
   require counted_rain(new_readings, last_treated, new_date) >= needs.rain_left.units
   claim Farm { ..farm, rain: wetter }.passes(Sowing { ..sowing, date: new_date })
 
-  prove has_enough_time(farm, sowing, new_date)
   prove has_enough_rain(farm, sowing, needs.rain_left.units)
   prove every treatment in farm.treatments {
     if treatment.date <= last_treated {
       counted_rain(wetter.readings, treatment.date, new_date)
         >= counted_rain(farm.rain.readings, treatment.date, sowing.date) + needs.rain_left.units
-    }
-  } by {
-    longer_wait_has_no_less_rain(
-      farm.rain.readings, treatment.date, sowing.date, treatment.date, new_date,
-    )
-    longer_wait_has_no_less_rain(new_readings, last_treated, new_date, treatment.date, new_date)
-  }
-}
-
-proof fn longer_wait_has_no_less_rain(
-  readings: [Reading],
-  start: Date,
-  end: Date,
-  earlier: Date,
-  later: Date,
-) {
-  require earlier <= start and end <= later
-  claim counted_rain(readings, start, end) <= counted_rain(readings, earlier, later)
-}
-
-proof fn time_left_is_over_when_months_pass(
-  time_left: TimeLeft,
-  months: Int,
-  treated: Date,
-  sown: Date,
-  day: Date,
-) {
-  require time_left.is_exact(months, treated, sown) and day >= sown
-  claim have_months_passed(months, treated, day) == is_over_by(time_left, sown, day)
-
-  if time_left is :days(_, ends) { time.epoch_day_is_monotonic(day, ends) }
-}
-
-proof fn longest_time_is_exact(farm: Farm, sowing: Sowing, risks: [Risk], needs: Needs, day: Date) {
-  require farm.has_risks(sowing, risks) and needs.is_most_of(risks) and day >= sowing.date
-  claim has_enough_time(farm, sowing, day) == is_over_by(needs.time_left, sowing.date, day)
-
-  prove every risk in risks {
-    every unmet in risk.unmet {
-      have_months_passed(unmet.condition.months, risk.treatment.date, day)
-        == is_over_by(unmet.wait.time_left, sowing.date, day)
-    }
-  } by {
-    time_left_is_over_when_months_pass(
-      unmet.wait.time_left, unmet.condition.months, risk.treatment.date, sowing.date, day,
-    )
-  }
-
-  unmet_conditions_are_listed(farm, sowing, risks)
-}
-
-proof fn most_rain_is_exact(farm: Farm, sowing: Sowing, risks: [Risk], needs: Needs, more: Int) {
-  require farm.has_risks(sowing, risks) and needs.is_most_of(risks) and more >= 0
-  claim has_enough_rain(farm, sowing, more) == (more >= needs.rain_left.units)
-
-  unmet_conditions_are_listed(farm, sowing, risks)
-}
-
-proof fn lacking_label_is_exact(farm: Farm, sowing: Sowing, risks: [Risk], needs: Needs) {
-  require farm.has_risks(sowing, risks) and needs.is_most_of(risks)
-  claim needs.lacks_label == any treatment in farm.treatments {
-    any soil: Soil { farm.is_unlabeled(sowing, treatment, soil) }
-  }
-
-  prove every risk in risks {
-    if not risk.unlabeled.is_empty() {
-      farm.is_unlabeled(sowing, risk.treatment, risk.unlabeled[0])
-    }
-  }
-}
-
-proof fn unmet_conditions_are_listed(farm: Farm, sowing: Sowing, risks: [Risk]) {
-  require farm.has_risks(sowing, risks)
-  claim every treatment in farm.treatments {
-    every condition in farm.labels {
-      if farm.must_meet(sowing, treatment, condition) {
-        is_met(condition, farm.rain.readings, treatment.date, sowing.date) or any risk in risks {
-          risk.treatment == treatment and any unmet in risk.unmet { unmet.condition == condition }
-        }
-      }
     }
   }
 }
