@@ -26,8 +26,10 @@ RISKY  2027-05-15  oats in Long Acre: needs a missing label condition
 4 sowings checked: 3 risky, 1 ok.
 ```
 
-"52 more days" counts from the planned sowing date. The command exits with 0 if every sowing passes,
-1 if any is risky, 2 if the records can't be read, and 3 if the report can't be written.
+"52 more days" counts from the planned sowing date. If the ground is treated again or changes fields
+after that date, waiting may not be enough, and the report tells you to check again with the new
+one. The command exits with 0 if every sowing passes, 1 if any is risky, 2 if the records can't be
+read, and 3 if the report can't be written.
 
 ## Your records
 Copy [example/](example), whose products and labels are made up, and fill in its seven CSV files.
@@ -48,19 +50,53 @@ treatment, a sowing and a label's product take one name. Rain counts from the da
 to the day before the sowing. If no label row covers a product, crop and soil, the sowing is risky.
 
 ## What's proved, and what's tested
-Proved, for any records once they're loaded:
+The proofs start from the names, dates and numbers that were read from the cells, and hold for any
+records that are accepted.
+
+**Rain**
+- Each reading comes from a row of rain.csv whose `mm` is filled in, and there's one for each such
+  row.
 - The rain that's counted is exactly the sum of the readings between the treatment and the sowing.
   Earlier rain changes nothing, no day counts twice, and losing a reading never adds rain.
-- A sowing passes exactly when, for each treatment on its ground and each soil of the treated
-  ground, some condition applies and all those that apply are met. Picking the label rows that apply
-  to a crop and soil is only tested.
-- A treated field never passes if the product has no label rows at all.
-- A treatment that would stop a sowing on a part also stops it on a field that's made from that part.
-  Working out a field's parts from the names and dates in the records is only tested.
-- The days and millimeters left on a condition are enough to meet it, and no more than it takes.
 
-Reading the files, refusing bad records, and the report with its totals are only tested. One test
-compares the verdicts and totals with a separate day-by-day model on generated farms, and another
-runs 500 fields with 60,000 treatments and a century of rain, which takes about a second. Arithmetic
-and lookups that aren't proved safe are checked at run time. Nothing can check that a label was
-copied correctly.
+**Ground**
+- A row of changes.csv gives each of its `to` fields all of its `from` fields as parts, and no
+  others. What a name means changes only by such a row, and no two names mean the same field.
+- Each treatment and each sowing lands on the field that its name meant on its day. A treatment on
+  the day of a change lands on what the name meant both before and after it.
+- Whatever chain of splits, joins and new names brings treated ground into a field, a sowing there
+  is checked against that treatment. One that would stop a sowing on a part stops it on the whole.
+  That a treatment reaches no further than those chains is only tested.
+
+**Verdicts**
+- A label row applies exactly when its product, crop and soil match, where `any` is every soil and
+  `other` is every crop that none of the product's rows name.
+- A sowing passes exactly when, for each treatment on its ground and each soil of the treated
+  ground, some row applies and all those that apply are met. So a treated field never passes if the
+  product has no label rows at all.
+- The check finds exactly the treatments responsible. For each, it finds exactly the unmet rows,
+  with their days and millimeters, and the soils that have no row. Printing those lines is only
+  tested.
+
+**The report**
+- Each sowing gets one entry, in the plan's order. It begins with "ok" if the sowing passes, and
+  otherwise with "RISKY". That report is all that the printing step writes, and the step's exit code
+  is 0 if every sowing passes, and otherwise 1.
+- The days and millimeters after "needs" meet every row that applies to the planned date, and no
+  fewer would. Writing the millimeters as a decimal is only tested.
+- If you wait those days and record that much more rain, a sowing on the same ground passes, unless
+  its entry says that a label condition is missing or that you have to check again.
+
+**Only tested**
+- Splitting the files into rows and cells, reading the cells, and matching names to names.csv, which
+  is what catches a misspelling. It's proved that loading makes as many changes, labels, treatments
+  and sowings as it finds rows.
+- That good records are accepted, and the messages for bad ones.
+- The counts of readings that are missing or not yet recorded, and the wording of the totals.
+- That the command passes the loaded records to the printing step, and exits with its code.
+
+One test compares the whole report with a separate day-by-day model on generated farms. Another runs
+500 fields with 60,000 treatments and a century of rain, which takes about a second.
+
+The proofs are about runs that finish. Arithmetic and lookups that aren't proved safe are checked at
+run time. Nothing can check that a label was copied correctly.
