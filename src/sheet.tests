@@ -17,6 +17,15 @@ test "a sheet is read as a spreadsheet saves it" {
   expect rows[0].text("mm") == "4.5" and "{rows[0].date()}" == "2026-06-01"
 }
 
+test "extra columns may share a heading, and an empty row may have any width" {
+  text = each(
+    "date,flag,mm,flag\n2026-06-01,,4.5,E\n",
+    "date,mm\n2026-06-01,4.5\n \n",
+    ",\ndate,mm\n2026-06-01,4.5\n",
+  )
+  expect Sheet.rain.rows(text).map(row => row.text("mm")) == ["4.5"]
+}
+
 test "a cell can list several names" {
   expect only_row("2026-03-01,Long Acre ; Creek,Home").names("from") == ["Long Acre", "Creek"]
 }
