@@ -1,3 +1,5 @@
+import random
+
 fn only_row(cells: Str) -> Row { Sheet.changes.rows("date,from,to\n{cells}\n")[0] }
 
 fn message_for(text: Str) -> Text {
@@ -24,6 +26,44 @@ test "extra columns may share a heading, and an empty row may have any width" {
     ",\ndate,mm\n2026-06-01,4.5\n",
   )
   expect Sheet.rain.rows(text).map(row => row.text("mm")) == ["4.5"]
+}
+
+test "a sheet's rows are the same whatever columns and empty rows lie among them" (seed: u64) {
+  var rng = random.new(seed), headings: List<Text> = ["Date", " mm"]
+  for _ in 0..rng.below(4) { headings.push(["flag", "Flag", ""][rng.below(3)]) }
+  rng.shuffle(edit headings)
+
+  var lines = List<Text>(), written = List<(Int, Text, Text)>()
+  for at in 0..=rng.below(4) {
+    for _ in 0..rng.below(3) {
+      lines.push([",", " ", " ,"][rng.below(3)].repeat(rng.below(7)))
+    }
+
+    if at == 0 {
+      lines.push(headings.join(","))
+      continue
+    }
+
+    (date, amount) = ("2026-06-0{at}", "{at}.5")
+    cells = headings.map(heading => match heading {
+      "Date" => date
+      " mm" => amount
+      else => "E"
+    })
+
+    lines.push(cells.join(","))
+    written.push((lines.size, date, amount))
+  }
+
+  rows = Sheet.rain.rows(lines.join("\n"))
+  expect rows.map(row => (row.line, row.text("date"), row.text("mm"))) == written
+}
+
+test "a sheet is refused if it's unclear which cell to read" {
+  expect message_for("date,from,to,{each("from", " From")}\n")
+    == "changes.csv line 1: two columns have the same name"
+  expect message_for("date,from,to\n2026-03-01,{each("A", "A,B,C")}\n")
+    == "changes.csv line 2: a row has a different number of cells than the header"
 }
 
 test "a cell can list several names" {
