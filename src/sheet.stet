@@ -24,38 +24,61 @@ pub InputError is Shown {
 // `cells` has each of the sheet's columns, without the spaces around its text.
 pub type Row { sheet: Sheet, pub readonly line: Int, cells: Map<Text, Text> }
 
+fn Sheet.error(self, line: Int, message: Str) -> InputError {
+  InputError { sheet: self, line, message }
+}
+
 // Columns may be in any order, and others, such as a column of notes, are ignored.
 pub fn Sheet.rows(self, text: Str) -> List<Row> {
-  @parse_rows(text) catch csv.ParseError(e) {
-    fail InputError { sheet: self, line: e.line, message: "{e.kind.message()}" }
-  }
+  @parse_rows(text) catch csv.ParseError(e) { fail @error(e.line, "{e.kind.message()}") }
 }
 
 fn Sheet.parse_rows(self, text: Str) -> List<Row> {
-  var reader = csv.named_reader(text, ',')
-  reader.rename_columns(name => unicode.name_key(name))
-  positions = @columns.split(',').map(column => {
-    reader.names.find_where(name => name == column) else {
-      message = "there's no \"{column}\" column; the first row needs {@columns}"
-      fail InputError { sheet: self, line: reader.line, message }
-    }
-  })
+  var reader = csv.reader(text, ',')
+  headings: List<Text> = if next_filled(edit reader) { reader.row } else { [] }
+  positions = @find_columns(headings, reader.line)
 
   var rows = List<Row>()
-  while reader.next() {
-    // A spreadsheet saves an empty row as a line of commas.
-    if reader.row.all(cell => cell.is_blank()) { continue }
+  while next_filled(edit reader) {
+    if reader.row.size != headings.size {
+      fail csv.ParseError { line: reader.line, kind: :wrong_cell_count }
+    }
+
     if hides_rows(reader.row) {
-      message = "a quote here isn't closed until a later row; remove both quotes"
-      fail InputError { sheet: self, line: reader.line, message }
+      fail @error(reader.line, "a quote here isn't closed until a later row; remove both quotes")
     }
 
     var cells = Map<Text, Text>()
-    for at in positions { cells[reader.names[at]] = unicode.trim(reader.row[at]) }
+    for column, at in positions { cells[column] = unicode.trim(reader.row[at]) }
     rows.push(Row { sheet: self, line: reader.line, cells })
   }
 
   rows
+}
+
+// Skips empty rows, which a spreadsheet saves as lines of commas. Returns false at the end.
+fn next_filled(edit reader: csv.Reader) -> Bool {
+  while reader.next() {
+    if reader.row.any(cell => not cell.is_blank()) { return true }
+  }
+
+  false
+}
+
+// Returns the position of each of the sheet's columns.
+fn Sheet.find_columns(self, headings: [Text], line: Size) -> Map<Text, Int> {
+  keys = headings.map(heading => unicode.name_key(heading))
+  var positions = Map<Text, Int>()
+  for column in @columns.split(',') {
+    if keys.count(key => key == column) > 1 {
+      fail csv.ParseError { line, kind: :duplicate_column }
+    }
+
+    positions[column] = keys.find_where(key => key == column)
+      else fail @error(line, "there's no \"{column}\" column; the first row needs {@columns}")
+  }
+
+  positions
 }
 
 // Two stray quotes in one column, such as ditto marks among the notes, are valid CSV: all that lies
@@ -71,9 +94,7 @@ fn hides_rows(cells: [Text]) -> Bool {
   false
 }
 
-pub fn Row.error(self, message: Str) -> InputError {
-  InputError { sheet: @sheet, line: @line, message }
-}
+pub fn Row.error(self, message: Str) -> InputError { @sheet.error(@line, message) }
 
 pub spec fn Row.is_filled(self, column: Str) -> Bool {
   @cells.get(column) is some(cell) and not cell.is_empty()
