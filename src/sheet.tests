@@ -99,6 +99,17 @@ test "rows that two ditto marks would hide inside a cell are refused" {
     == "changes.csv line 2: a quote here isn't closed until a later row; remove both quotes"
 }
 
+test "stray quotes are refused beside a comma, in a heading, or in a short row" {
+  text = each(
+    "date,from,to,notes\n2026-03-01,A,B,\"calm, dry\n2026-04-01,C,D,\"\n",
+    "date,from,to,notes\n2026-03-01,A,B,\"\n2026-04-01,C,D,thistle, 4\"\n",
+    "date,from,to,notes\n2026-03-01,A,B,\"sold\n2026-04-01,C,D,\nin spring\"\n",
+    "date,from,to,\"notes\n2026-04-01,C,D,weeds 4\"\n",
+    "date,from,to,by,notes\n2026-03-01,A,B,\"\n2026-04-01,C,D,\",sold\n",
+  )
+  expect message_for(text).contains("a quote here isn't closed until a later row")
+}
+
 test "a note can have several lines" {
   note = each("sold\nin spring", "fence moved,\nby us, in spring", "a, b, c, d")
   expect message_for("date,from,to,notes\n2026-03-01,A,B,\"{note}\"\n") == "accepted"
