@@ -110,7 +110,37 @@ test "stray quotes are refused beside a comma, in a heading, or in a short row" 
   expect message_for(text).contains("a quote here isn't closed until a later row")
 }
 
+test "whatever quotes are in the notes, every row is read or the sheet is refused" {
+  notes = ["dry", `"`, `"calm`, `"calm, dry`, `4"`, `thistle, 4"`, `"calm, dry"`]
+  notes_at = each(0..=3)
+  var text = ""
+  for line in ["date,from,to", "2026-03-01,A,B", "2026-04-01,C,D"] {
+    var cells = line.split(',').list()
+    cells.insert(notes_at, notes[each(0..notes.size)])
+    text += cells.join(",") + "\n"
+  }
+
+  rows = Sheet.changes.rows(text) catch _ {
+    expect text.lines().any(line => line.count(`"`) == 1)
+    return
+  }
+
+  expect rows.map(row => "{row.date()} {row.text("from")} {row.text("to")}")
+    == ["2026-03-01 A B", "2026-04-01 C D"]
+}
+
 test "a note can have several lines" {
   note = each("sold\nin spring", "fence moved,\nby us, in spring", "a, b, c, d")
   expect message_for("date,from,to,notes\n2026-03-01,A,B,\"{note}\"\n") == "accepted"
+}
+
+test "a note or its heading can have several lines in any column" {
+  notes_at = each(0..=3)
+  lines = ["date,from,to", "2026-03-01,A,B"].map(line => {
+    var cells = line.split(',').list()
+    cells.insert(notes_at, "\"sold, at last\nin spring\"")
+    cells.join(",")
+  })
+
+  expect message_for(lines.join("\n")) == "accepted"
 }
