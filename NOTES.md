@@ -41,7 +41,8 @@ SPEC.md leaves these open. Each has the answer that the program gives today.
 - Rain has at most three decimal places, months are whole, and a date can be in rain.csv only once.
 - Names and column headings match whatever their case. Rows and columns may be in any order, and
   extra columns and empty rows are ignored. Files are UTF-8, with commas between cells.
-- A quoted cell may have several lines, but it's refused if its first and last have the commas of
-  whole rows. Otherwise two ditto marks (") in a column of notes would hide the rows between them.
+- A quoted cell or heading may have several lines, but it's refused if a line that it adds to the
+  file has commas enough for a whole row. Otherwise two ditto marks (") in a column of notes would
+  hide the rows between them.
 - The first mistake in the records stops the run, with its file and line, and no sowing is judged.
 - The report follows the order of plan.csv. An empty plan is reported as such, and exits with 0.

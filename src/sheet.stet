@@ -37,6 +37,8 @@ fn Sheet.parse_rows(self, text: Str) -> List<Row> {
   var reader = csv.reader(text, ',')
   headings: List<Text> = if next_filled(edit reader) { reader.row } else { [] }
   positions = @find_columns(headings, reader.line)
+  first_column = positions.values().min() else panic("every sheet has a column")
+  @refuse_hidden_rows(headings, first_column, reader.line)
 
   var rows = List<Row>()
   while next_filled(edit reader) {
@@ -44,10 +46,7 @@ fn Sheet.parse_rows(self, text: Str) -> List<Row> {
       fail csv.ParseError { line: reader.line, kind: :wrong_cell_count }
     }
 
-    if hides_rows(reader.row) {
-      fail @error(reader.line, "a quote here isn't closed until a later row; remove both quotes")
-    }
-
+    @refuse_hidden_rows(reader.row, first_column, reader.line)
     var cells = Map<Text, Text>()
     for column, at in positions { cells[column] = unicode.trim(reader.row[at]) }
     rows.push(Row { sheet: self, line: reader.line, cells })
@@ -81,17 +80,17 @@ fn Sheet.find_columns(self, headings: [Text], line: Size) -> Map<Text, Int> {
   positions
 }
 
-// Two stray quotes in one column, such as ditto marks among the notes, are valid CSV: all that lies
-// between them is one cell, and the treatments in it would go unchecked. Such a cell begins with
-// the rest of one row, and ends with the start of another.
-fn hides_rows(cells: [Text]) -> Bool {
-  for at, cell in cells {
-    (first_line, some(_)) = cell.cut('\n') else continue
-    (_, some(last_line)) = cell.cut_last('\n') else continue
-    if first_line.count(",") == cells.size - 1 - at and last_line.count(",") == at { return true }
+// Two stray quotes, such as ditto marks among the notes, are valid CSV: all that lies between them
+// is one cell, and the treatments in it would go unchecked. So of a row's lines, only the one that
+// has the first column to be read may have as many cells as a whole row.
+fn Sheet.refuse_hidden_rows(self, cells: [Text], first_column: Int, line: Int) {
+  own_line = cells[..first_column].sum(cell => cell.count("\n"))
+  for at, text in cells.join(",").lines() {
+    if at != own_line and text.split(',').count() >= cells.size {
+      advice = "remove both quotes, or put the note on one line"
+      fail @error(line, "a quote here isn't closed until a later row; {advice}")
+    }
   }
-
-  false
 }
 
 pub fn Row.error(self, message: Str) -> InputError { @sheet.error(@line, message) }

@@ -96,7 +96,8 @@ test "rows that two ditto marks would hide inside a cell are refused" {
     "notes,date,from,to\n\"tall,2026-03-01,A,B\nweeds 4\",2026-04-01,C,D\n",
   )
   expect message_for(text)
-    == "changes.csv line 2: a quote here isn't closed until a later row; remove both quotes"
+    == "changes.csv line 2: a quote here isn't closed until a later row; "
+      + "remove both quotes, or put the note on one line"
 }
 
 test "stray quotes are refused beside a comma, in a heading, or in a short row" {
