@@ -93,6 +93,19 @@ test "a mistake in the records gives no verdict on any sowing" with scenarios {
   })
 }
 
+test "a treatment in the year 0026 doesn't pass for an old one" with scenarios {
+  with_example(() => {
+    add_rows("treatments.csv", "0026-10-20,Long Acre,Lingerol")
+    write_file(
+      "labels.csv",
+      "product,crop,soil,months,rain_mm\nLingerol,other,any,9,150\nDuramet,other,any,0,0",
+    )
+    outcome = check_plan("2027-04-20,Long Acre,canola")
+    expect outcome.stdout == "" and outcome.exit_code == 2
+    expect outcome.stderr.contains(`treatments.csv line 7: date is "0026-10-20"`)
+  })
+}
+
 test "a missing file isn't taken for an empty one" with scenarios {
   (lost, _) = example_files[each(0..example_files.size)]
   scenarios.run(main, autostart: false, files: example_files.filter(file => file.0 != lost), () => {
