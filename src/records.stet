@@ -24,6 +24,12 @@ pub type Records {
   claim every sowing in @plan {
     @origin.fields.stands_for(sowing.field, sowing.date.day_number(), sowing.plot)
   }
+  // A mistyped century can't serve a wait, or put a treatment after the sowing that it should stop.
+  claim every treatment in @farm.treatments { is_modern(treatment.date) }
+  claim every sowing in @plan { is_modern(sowing.date) }
+  claim every change in @origin.changes { is_modern(change.date) }
+
+spec fn is_modern(date: Date) -> Bool { date.year / 100 is 19 | 20 }
 
 spec fn is_placed(treatment: Treatment, fields: Fields) -> Bool {
   day = treatment.date.day_number()

@@ -45,6 +45,27 @@ test "a record can't name a field before it's made or after it ends" {
   expect refusal(:plan, "2027-05-01,Ridge,oats").contains("isn't a field on")
 }
 
+test "a treatment, a change or a sowing is refused if either digit of its century is wrong" {
+  (changed, cells) = each(
+    (Sheet.treatments, "Long Acre,Duramet"),
+    (Sheet.changes, "Long Acre,Long Acre"),
+    (Sheet.plan, "Long Acre,oats"),
+  )
+  for year in [1900, 2099] {
+    expect refusal(changed, "{year}-01-01,{cells}") == "accepted"
+  }
+
+  var mistyped: List<Text> = ["1899", "2100", "0226"]
+  for digit in 0..=9 { mistyped += ["{digit}026", "2{digit}26"] }
+  for year in mistyped.filter(typed => typed != "2026") {
+    expect refusal(changed, "{year}-01-01,{cells}").ends_with("in the years 1900 to 2099")
+  }
+}
+
+test "a weather station's record may go back further than any treatment" {
+  expect refusal(:rain, "1889-01-01,2") == "accepted"
+}
+
 test "a history that can't be followed is explained" {
   expect refusal(:fields, "Flat,").starts_with("fields.csv line 9: Flat needs a soil")
   expect refusal(:changes, "2026-12-15,Home Block,Ridge")
