@@ -33,6 +33,7 @@ SPEC.md leaves these open. Each has the answer that the program gives today.
 - A treatment on the day of a change may name a field on either side of it. If the name is on both
   sides, it counts on both. A sowing on that day has to name a new field.
 - A record that names a field before it's made or after it ends is refused.
+- A treatment, a change or a sowing must be dated in the years 1900 to 2099. Rain may have any year.
 - A field can be in only one change a day.
 - A crop that a label names for some soils doesn't fall under `other` on the remaining soils.
 - A soil or a crop can't be called `any` or `other`.

@@ -71,7 +71,7 @@ test "the report warns if waiting would run into a later treatment or join" with
 test "a wait that outlasts the calendar is risky" with scenarios {
   with_example(() => {
     add_rows("labels.csv", "Quickfade,oats,any,9223372036854775807,9000000000000000")
-    outcome = check_plan("9999-12-31,Ridge West,oats")
+    outcome = check_plan("2099-12-31,Ridge West,oats")
     expect outcome.exit_code == 1
       and outcome.stdout.contains("needs a date after the year 9999 and")
   })

@@ -188,9 +188,19 @@ fn read_fields(rows: [Row], edit known: KnownNames) -> Map<Field, FieldEntry> {
   entries
 }
 
+// The date of a treatment, a change or a sowing. A rain reading needs no such limit, since one in
+// the wrong century falls outside every wait.
+fn read_event_date(row: Row) -> Date {
+  date = row.date()
+  if not 1900 <= date.year <= 2099 { fail row.expected("date", "in the years 1900 to 2099") }
+  date
+}
+
 fn read_change(row: Row, known: KnownNames) -> Change {
+  claim if succeeds { is_modern(result.date) }
+
   Change {
-    date: row.date(),
+    date: read_event_date(row),
     from: known.several(:field, row, "from").map(name => Field(name)),
     to: known.several(:field, row, "to").map(name => Field(name)),
     line: row.line,
@@ -293,9 +303,9 @@ fn no_such_field(row: Row, field: Field, date: Date) -> InputError {
 }
 
 fn read_treatment(row: Row, known: KnownNames, history: Fields) -> Treatment {
-  claim if succeeds { is_placed(result, history) }
+  claim if succeeds { is_modern(result.date) and is_placed(result, history) }
 
-  date = row.date()
+  date = read_event_date(row)
   field = Field(known.one(:field, row))
   plots = history.treated_plots(field, date)
   if plots.is_empty() { fail no_such_field(row, field, date) }
@@ -304,10 +314,11 @@ fn read_treatment(row: Row, known: KnownNames, history: Fields) -> Treatment {
 
 fn read_sowing(row: Row, known: KnownNames, history: Fields) -> Sowing {
   claim if succeeds {
-    history.stands_for(result.field, result.date.day_number(), result.plot)
+    is_modern(result.date)
+      and history.stands_for(result.field, result.date.day_number(), result.plot)
   }
 
-  date = row.date()
+  date = read_event_date(row)
   field = Field(known.one(:field, row))
   plot = history.sown_plot(field, date) else fail no_such_field(row, field, date)
   Sowing { date, field, plot, crop: Crop(known.one(:crop, row)) }
