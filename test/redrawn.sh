@@ -39,3 +39,5 @@ check_farm() {
 }
 
 check_farm 80 80 1  # Strips that are all laid out anew each year.
+check_farm 60 2 5   # Fences that move between neighbors, on one side and then the other.
+check_farm 30 6 20  # A few fields with a very long history.
