@@ -1,7 +1,7 @@
 // Decides whether a sowing passes, from the treatments on its ground.
 import time { Date }
 import ./labels { Condition, Wait, is_applicable, is_met }
-import ./land { Land, PlotId, held_ground_has_a_soil, parts_are_carried }
+import ./land { Land, Patch, PlotId, held_ground_has_a_soil, parts_are_carried }
 import ./names { Crop, Field, Product, Soil }
 import ./rain { RainRecord }
 
@@ -96,21 +96,23 @@ pub spec fn Farm.has_risks(self, sowing: Sowing, risks: [Risk]) -> Bool {
   }
 }
 
-fn Farm.exposed_soils(self, sowing: Sowing, treatment: Treatment) -> List<Soil> {
+fn Farm.exposed_soils(self, sowing: Sowing, patches: [Patch], treatment: Treatment) -> List<Soil> {
+  proved require @land.has_patches(sowing.plot, patches)
   claim every soil: Soil { result.has(soil) == @exposes(sowing, treatment, soil) }
 
   if treatment.date > sowing.date { return [] }
-  var soils = Set<Soil>()
-  for at, treated in treatment.plots {
+  var soils = List<Soil>()
+  for at, patch in patches {
     invariant every soil: Soil {
-      soils.has(soil)
-        == any done in treatment.plots[..at] { @land.carries(soil, done, sowing.plot) }
+      soils.has(soil) == any done in patches[..at] {
+        done.soil == soil and any treated in treatment.plots { done.sources.has(treated) }
+      }
     }
 
-    soils.add_all(@land.carried_soils(treated, sowing.plot))
+    if treatment.plots.any(treated => patch.sources.has(treated)) { soils.push(patch.soil) }
   }
 
-  soils.keys()
+  soils
 }
 
 fn Farm.unlabeled_soils(self, product: Product, crop: Crop, soils: [Soil]) -> List<Soil> {
@@ -149,13 +151,14 @@ fn Farm.unmet_conditions(self, sowing: Sowing, treatment: Treatment, soils: [Soi
   found
 }
 
-fn Farm.risk(self, sowing: Sowing, treatment: Treatment) -> Risk? {
+fn Farm.risk(self, sowing: Sowing, patches: [Patch], treatment: Treatment) -> Risk? {
+  proved require @land.has_patches(sowing.plot, patches)
   claim (result is none) == @is_clear_of(sowing, treatment)
   claim if result is some(risk) {
     risk.treatment == treatment and @is_explained_by(sowing, risk)
   }
 
-  soils = @exposed_soils(sowing, treatment)
+  soils = @exposed_soils(sowing, patches, treatment)
   if soils.is_empty() { return none }
 
   unmet = @unmet_conditions(sowing, treatment, soils)
@@ -171,7 +174,8 @@ pub fn Farm.risks(self, sowing: Sowing) -> List<Risk> {
   claim result.is_empty() == @passes(sowing)
   claim @has_risks(sowing, result)
 
-  @treatments.filter_map(treatment => @risk(sowing, treatment))
+  patches = @land.patches(sowing.plot)
+  @treatments.filter_map(treatment => @risk(sowing, patches, treatment))
 }
 
 // Joining or splitting fields never clears a sowing that a treatment would have stopped on a part.

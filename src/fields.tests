@@ -18,7 +18,7 @@ fn join() -> Change { change("2026-03-01", ["North", "Strip"], ["Block"]) }
 // Whether a treatment of one field lies under a sowing of another in 2030.
 fn Fields.reaches(self, treated: Field, date: Str, sown: Field) -> Bool {
   plot = @sown_plot(sown, day("2030-01-01")) else panic("the field is still in use")
-  @treated_plots(treated, day(date)).any(earlier => @land.holds(plot, earlier))
+  @treated_plots(treated, day(date)).any(earlier => @land.history([plot]).has(earlier))
 }
 
 test "a field exists only between the changes that make it and end it" {

@@ -1,33 +1,28 @@
 // Follows ground through splits and joins. A plot is a field between one change of its boundary and
 // the next, so a change makes new plots even where a name stays in use.
+part proofs/land
+
 import ./names { Soil }
 
 // A plot's position in `Land.plots`.
 pub type PlotId = Size
 
 // `parts` are the plots that this one's ground came from, and `soils` are those recorded for this
-// plot itself. `history` is this plot and every earlier one whose ground it may hold.
-pub data Plot { parts: List<PlotId>, soils: List<Soil>, history: Set<PlotId> }
+// plot itself. `all_soils` has those that it inherits too.
+pub data Plot { parts: List<PlotId>, soils: List<Soil>, all_soils: Set<Soil> }
 
 pub type Land { pub readonly plots: List<Plot> }
-  claim every id, plot in @plots { plot.history.has(id) }
   claim every id, plot in @plots {
-    every earlier in plot.history { earlier <= id }
+    every part in plot.parts { part < id }
   }
-  // A plot inherits the whole history of each of its parts.
-  claim every id, plot in @plots {
-    every part in plot.parts { part < id and plot.history.has_all(@plots[part].history) }
-  }
-  // That goes for its parts' parts too, however far back.
   claim every plot in @plots {
-    every id, earlier in @plots {
-      if plot.history.has(id) { plot.history.has_all(earlier.history) }
+    every soil: Soil {
+      plot.all_soils.has(soil)
+        == (plot.soils.has(soil) or any part in plot.parts { @plots[part].all_soils.has(soil) })
     }
   }
-  // All ground has a soil. Without one, no condition could apply to it.
-  claim every plot in @plots {
-    any id, earlier in @plots { plot.history.has(id) and not earlier.soils.is_empty() }
-  }
+  // All ground starts with a soil. Without one, no condition could apply to it.
+  claim every plot in @plots { not plot.parts.is_empty() or not plot.soils.is_empty() }
 
 pub fn Land.new() -> Land { Land { plots: [] } }
 
@@ -38,36 +33,69 @@ pub fn Land.add(edit self, parts: [PlotId], soils: [Soil]) -> PlotId {
   claim identical(@plots[..result], old @plots[..])
   claim @plots[result].parts == parts and @plots[result].soils == soils
 
-  // The new plot inherits nothing but what its parts had.
-  claim every earlier in @plots[result].history {
-    earlier == result or parts.any(part => @plots[part].history.has(earlier))
-  }
-
-  id = @plots.size
-  var history = Set<PlotId>()
+  var all_soils = Set.of(soils)
   for at, part in parts {
-    invariant every done in parts[..at] { history.has_all(@plots[done].history) }
-    invariant every earlier in history {
-      parts[..at].any(done => @plots[done].history.has(earlier))
+    invariant every soil: Soil {
+      all_soils.has(soil)
+        == (soils.has(soil) or any done in parts[..at] { @plots[done].all_soils.has(soil) })
     }
 
-    invariant every earlier, plot in @plots {
-      if history.has(earlier) { history.has_all(plot.history) }
-    }
-
-    history.add_all(@plots[part].history)
+    all_soils.add_all(@plots[part].all_soils)
   }
 
-  history.add(id)
-  @plots.push(Plot { parts, soils, history })
-  id
+  @plots.push(Plot { parts, soils, all_soils })
+  @plots.size - 1
 }
 
 // Whether some of `earlier`'s ground may lie in `later`.
-pub fn Land.holds(self, later: PlotId, earlier: PlotId) -> Bool {
-  claim result == (later < @plots.size and @plots[later].history.has(earlier))
+pub spec fn Land.holds(self, later: PlotId, earlier: PlotId) -> Bool {
+  decreases later
 
-  @plots.get(later) is some(plot) and plot.history.has(earlier)
+  later < @plots.size
+    and (later == earlier
+      or any part in @plots[later].parts { part < later and @holds(part, earlier) })
+}
+
+// These plots, and every earlier one whose ground they may hold.
+pub fn Land.history(self, latest: [PlotId]) -> Set<PlotId> {
+  require latest.all(later => later < @plots.size)
+  claim every earlier: PlotId {
+    result.has(earlier) == any later in latest { @holds(later, earlier) }
+  }
+
+  var found = Set.of(latest)
+  for id, plot in reverse @plots {
+    invariant every later in latest { found.has(later) }
+    invariant every earlier in found {
+      any later in latest { @holds(later, earlier) }
+    }
+
+    invariant every done in id..@plots.size {
+      if found.has(done) {
+        every part in @plots[done].parts { found.has(part) }
+      }
+    }
+
+    prove every later in latest {
+      every part in plot.parts {
+        if @holds(later, id) { @holds(later, part) }
+      }
+    } by {
+      holds_in_turn(self, later, id, part)
+    }
+
+    if found.has(id) { found.extend(plot.parts) }
+  }
+
+  prove every later in latest {
+    every earlier: PlotId {
+      if @holds(later, earlier) { found.has(earlier) }
+    }
+  } by {
+    has_all_that_is_held(self, found, later, earlier)
+  }
+
+  found
 }
 
 // Whether ground that was in `treated`, and is now in `sown`, was in `plot` at some time.
@@ -77,37 +105,63 @@ spec fn Land.lies_on_the_way(self, plot: PlotId, treated: PlotId, sown: PlotId) 
   @holds(sown, treated) and (is_before_treated or is_between)
 }
 
-fn Land.passed_through(self, plot: PlotId, treated: PlotId, sown: PlotId) -> Bool {
-  claim result == @lies_on_the_way(plot, treated, sown)
-
-  @holds(sown, treated) and @holds(sown, plot) and (@holds(treated, plot) or @holds(plot, treated))
-}
-
 // Whether ground that was in `treated`, and is now in `sown`, has ever been recorded as this soil.
+// If clay is treated and then joined to sand, the sand doesn't count.
 pub spec fn Land.carries(self, soil: Soil, treated: PlotId, sown: PlotId) -> Bool {
   any id, plot in @plots { @lies_on_the_way(id, treated, sown) and plot.soils.has(soil) }
 }
 
-// The soils of the ground that `sown` has from `treated`. If clay is treated and then joined to
-// sand, the sand isn't among them.
-pub fn Land.carried_soils(self, treated: PlotId, sown: PlotId) -> Set<Soil> {
-  claim every soil: Soil { result.has(soil) == @carries(soil, treated, sown) }
+// One of a plot's soils, and the plots from which it has ground of that soil.
+pub data Patch { soil: Soil, sources: Set<PlotId> }
 
-  if not @holds(sown, treated) { return Set() }
-  var soils = Set<Soil>()
-  history = @plots[sown].history
-  for id in history {
-    invariant every soil in soils { @carries(soil, treated, sown) }
-    invariant every done, plot in @plots {
-      if @lies_on_the_way(done, treated, sown) and not _rest.has(done) {
-        every soil in plot.soils { soils.has(soil) }
-      }
+pub spec fn Land.has_patches(self, sown: PlotId, patches: [Patch]) -> Bool {
+  every soil: Soil {
+    every treated: PlotId {
+      @carries(soil, treated, sown)
+        == any patch in patches { patch.soil == soil and patch.sources.has(treated) }
     }
+  }
+}
 
-    if @passed_through(id, treated, sown) { soils.extend(@plots[id].soils) }
+fn Land.patch(self, sown: PlotId, soil: Soil) -> Patch {
+  claim result.soil == soil
+  claim every treated: PlotId { result.sources.has(treated) == @carries(soil, treated, sown) }
+
+  // Ground may have been recorded as this soil after it left a plot, or before.
+  held = @history([sown]).keys()
+  recorded = held.filter(id => @plots[id].soils.has(soil))
+  inheriting = held.filter(id => @plots[id].all_soils.has(soil))
+  prove every id: PlotId {
+    recorded.has(id) == (@holds(sown, id) and id < @plots.size and @plots[id].soils.has(soil))
   }
 
-  soils
+  prove every id: PlotId {
+    inheriting.has(id) == (@holds(sown, id) and id < @plots.size and @plots[id].all_soils.has(soil))
+  }
+
+  var sources = @history(recorded)
+  sources.extend(inheriting)
+  prove every treated: PlotId { sources.has(treated) == @carries(soil, treated, sown) } by {
+    is_carried_before_or_after(self, soil, treated, sown)
+  }
+
+  Patch { soil, sources }
+}
+
+// Returns one patch for each soil.
+pub fn Land.patches(self, sown: PlotId) -> List<Patch> {
+  claim @has_patches(sown, result)
+
+  soils = @plots[sown].all_soils
+  prove every soil: Soil {
+    every treated: PlotId {
+      if @carries(soil, treated, sown) { soils.has(soil) }
+    }
+  } by {
+    carried_soil_is_inherited(self, soil, treated, sown)
+  }
+
+  soils.keys().map(soil => @patch(sown, soil))
 }
 
 // Whatever treated ground lay in a part lies in the plot that's made from it, with the same soils.
@@ -127,6 +181,8 @@ pub proof fn held_ground_has_a_soil(land: Land, treated: PlotId, sown: PlotId) {
   require land.holds(sown, treated)
   claim any soil: Soil { land.carries(soil, treated, sown) }
 
+  held_plot_is_earlier(land, sown, treated)
+  starts_with_a_soil(land, treated)
   prove every id, plot in land.plots {
     if land.holds(treated, id) and not plot.soils.is_empty() {
       land.carries(plot.soils[0], treated, sown)

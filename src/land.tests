@@ -1,5 +1,9 @@
 fn Land.soil_names(self, treated: PlotId, sown: PlotId) -> Text {
-  @carried_soils(treated, sown).map(soil => Text(soil)).sorted().join(" ")
+  @patches(sown)
+    .filter(patch => patch.sources.has(treated))
+    .map(patch => Text(patch.soil))
+    .sorted()
+    .join(" ")
 }
 
 test "a joined plot holds each part's ground, with that part's soil" {

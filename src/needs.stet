@@ -128,9 +128,9 @@ pub spec fn has_later_records(farm: Farm, sowing: Sowing) -> Bool {
 }
 
 fn find_later_records(farm: Farm, sowing: Sowing) -> Bool {
+  history = farm.land.history([sowing.plot])
   farm.land.plots.any(plot => plot.parts.has(sowing.plot)) or farm.treatments.any(treatment => {
-    treatment.date > sowing.date
-      and treatment.plots.any(treated => farm.land.holds(sowing.plot, treated))
+    treatment.date > sowing.date and treatment.plots.any(treated => history.has(treated))
   })
 }
 
