@@ -87,7 +87,7 @@ pub proof fn treated_ground_is_always_checked(
 
 // `text_of` gives the contents of a sheet's file.
 pub fn load<E>(text_of: fn(Sheet) -> Text fails E) -> Records {
-  // No change, label, treatment or sowing is dropped on the way.
+  // No change, label, treatment or sowing is dropped on the way, and the rain is the sheet's own.
   claim if succeeds {
     every Sheet.rows(sheet, _) returned rows {
       match sheet {
@@ -95,7 +95,8 @@ pub fn load<E>(text_of: fn(Sheet) -> Text fails E) -> Records {
         :labels => result.farm.labels.size == rows.size
         :treatments => result.farm.treatments.size == rows.size
         :plan => result.plan.size == rows.size
-        :names | :fields | :rain => true
+        :rain => are_read_from(result.farm.rain.readings, rows)
+        :names | :fields => true
       }
     }
   }
@@ -255,18 +256,16 @@ spec fn says(row: Row, reading: Reading) -> Bool {
     }
 }
 
-fn read_rain(rows: [Row]) -> RainRecord {
-  // Each reading is what some row's cells say, so an empty cell or a missing row gives none.
-  claim if succeeds {
-    every reading in result.readings {
-      any row in rows { says(row, reading) }
-    }
+// Each reading is what some row's cells say, so an empty cell or a missing row gives none. And no
+// reading is lost, which would ask for more rain than is needed.
+spec fn are_read_from(readings: [Reading], rows: [Row]) -> Bool {
+  readings.size == rows.count(row => row.is_filled("mm")) and every reading in readings {
+    any row in rows { says(row, reading) }
   }
+}
 
-  // No reading is lost, which would ask for more rain than is needed.
-  claim if succeeds {
-    result.readings.size == rows.count(row => row.is_filled("mm"))
-  }
+fn read_rain(rows: [Row]) -> RainRecord {
+  claim if succeeds { are_read_from(result.readings, rows) }
 
   var lines = Map<Date, Int>(), readings = List<Reading>()
   for at, row in rows {
