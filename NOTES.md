@@ -10,7 +10,8 @@ SPEC.md leaves these open. Each has the answer that the program gives today.
 - **When a joined field is split again, which part gets which history?** The records have no map, so
   every new part inherits all of it, even a part that takes an old name back.
 - **Which soil counts, if ground was recorded as one soil before a change and another after it?**
-  Both.
+  Both. So treated clay that's joined into a sandy field, under that field's name, waits as sand
+  too. Under a new name with no soil of its own, it waits only as clay.
 - **When does a month from the 31st end, if the next month is shorter?** On that month's last day.
 - **Can a farm have several rain gauges, or a label several rates?** No. One rain record covers the
   farm, and a product whose wait depends on its rate takes a name for each rate.
@@ -18,7 +19,17 @@ SPEC.md leaves these open. Each has the answer that the program gives today.
   doesn't, since neither counts against the planned date. But a sowing that's put off could run into
   one, and rule 6 would then be false, so the report says to check again with the new date.
 - **Does a reading that's dated in the future count?** Yes. The program doesn't look at today's date,
-  so a forecast that's entered in rain.csv is taken as rain that fell.
+  so a forecast that's entered in rain.csv is taken as rain that fell, and can make a sowing pass.
+  It could be refused instead, which would also stop a farmer from trying out a wet spring.
+- **Should an "ok" mention a treatment or a change that's dated after the sowing?** It doesn't. So a
+  treatment typed as 2062 for 2026, or a sowing typed with last year's date, can give a plain "ok".
+  A warning would catch those, but would also follow every spraying that's planned for the crop.
+- **Does the first reading after a gap count in full?** Yes. If the gauge wasn't emptied during the
+  gap, that reading may hold rain from before a treatment. It could be left out instead.
+- **Should the rain that's needed allow for readings after the planned date?** It doesn't. If that
+  date has passed, the report can ask for rain that has fallen since.
+- **Should a column such as "product 2" be refused?** It's ignored like any extra column, so a tank
+  mix that's written across one row has only its first product checked.
 
 ## Rules that must always hold
 1. Rain that fell before a treatment never counts toward its wait.
@@ -26,7 +37,8 @@ SPEC.md leaves these open. Each has the answer that the program gives today.
 3. A joined field inherits every restriction on its parts, and so does each part of a split field.
 4. A sowing passes only when all applicable conditions are met, both the months and the rain.
 5. A sowing never passes because a label is missing or a name is misspelled.
-6. The days and millimeters that I'm told to wait for are enough, and no more than I need.
+6. The days and millimeters that I'm told to wait for are enough, and no more than the planned date
+   is short of.
 
 ## Other rules
 - A treatment on the day of sowing counts against it, and a later one doesn't.

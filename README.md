@@ -29,7 +29,7 @@ RISKY  2027-05-15  oats in Long Acre: needs a missing label condition
 "52 more days" counts from the planned sowing date. If the ground is treated again or changes fields
 after that date, waiting may not be enough, and the report tells you to check again with the new
 one. The command exits with 0 if every sowing passes, 1 if any is risky, 2 if the records can't be
-read, and 3 if the report can't be written.
+read, and 3 if the report can't be written, or 141 if that's because its pipe was closed.
 
 ## Your records
 Copy [example/](example), whose products and labels are made up, and fill in its seven CSV files.
@@ -85,18 +85,20 @@ records that are accepted.
 - The days and millimeters after "needs" meet every row that applies to the planned date, and no
   fewer would. Writing the millimeters as a decimal is only tested.
 - If you wait those days and record that much more rain, a sowing on the same ground passes, unless
-  its entry says that a label condition is missing or that you have to check again.
+  its entry says that a label condition is missing or that you have to check again. That covers rain
+  dated after both the last reading and the ground's last treatment, and before the new sowing day.
 
 **Only tested**
 - Splitting the files into rows and cells, reading the cells, and matching names to names.csv, which
   is what catches a misspelling. It's proved that loading makes as many changes, labels, treatments
-  and sowings as it finds rows.
+  and sowings as it finds rows, and that each change, treatment and sowing is dated 1900 to 2099.
 - That good records are accepted, and the messages for bad ones.
 - The counts of readings that are missing or not yet recorded, and the wording of the totals.
 - That the command passes the loaded records to the printing step, and exits with its code.
 
 One test compares the whole report with a separate day-by-day model on generated farms. Another runs
-500 fields with 60,000 treatments and a century of rain, which takes about a second.
+500 fields with 60,000 treatments and a century of rain, which takes about a second. A third times
+farms whose boundaries keep moving.
 
 The proofs are about runs that finish. Arithmetic and lookups that aren't proved safe are checked at
-run time. Nothing can check that a label was copied correctly.
+run time. Nothing can check that a label or a date was copied correctly.

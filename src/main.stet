@@ -9,7 +9,7 @@ import ./records
 import ./report { Report }
 
 // Checks a sowing plan against past weed treatments. Exits with 0 if every sowing passes, 1 if any
-// is risky, and 2 if the records can't be read.
+// is risky, 2 if the records can't be read, and 3 if the report can't be written.
 data Options {
   // has names.csv, fields.csv, changes.csv, labels.csv, treatments.csv, rain.csv and plan.csv
   folder: cli.File,
