@@ -66,6 +66,8 @@ pub fn Land.history(self, latest: [PlotId]) -> Set<PlotId> {
   var found = Set.of(latest)
   for id, plot in reverse @plots {
     invariant every later in latest { found.has(later) }
+
+    // Only held plots are found, and each one that the loop has passed has had its parts added.
     invariant every earlier in found {
       any later in latest { @holds(later, earlier) }
     }

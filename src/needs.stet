@@ -188,6 +188,8 @@ pub proof fn waiting_is_enough(
   claim Farm { ..farm, rain: wetter }.passes(Sowing { ..sowing, date: new_date })
 
   prove has_enough_rain(farm, sowing, needs.rain_left.units)
+
+  // The new rain counts toward every wait, on top of what each already had.
   prove every treatment in farm.treatments {
     if treatment.date <= last_treated {
       counted_rain(wetter.readings, treatment.date, new_date)
