@@ -107,6 +107,7 @@ test "stray quotes are refused beside a comma, in a heading, or in a short row" 
     "date,from,to,notes\n2026-03-01,A,B,\"sold\n2026-04-01,C,D,\nin spring\"\n",
     "date,from,to,\"notes\n2026-04-01,C,D,weeds 4\"\n",
     "date,from,to,by,notes\n2026-03-01,A,B,\"\n2026-04-01,C,D,\",sold\n",
+    "notes,date,from,to,by\n\",2026-03-01,A,B\n\",2026-04-01,C,D,me\n",
   )
   expect message_for(text).contains("a quote here isn't closed until a later row")
 }
