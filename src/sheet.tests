@@ -115,15 +115,21 @@ test "stray quotes are refused beside a comma, in a heading, or in a short row" 
 test "whatever quotes are in the notes, every row is read or the sheet is refused" {
   notes = ["dry", `"`, `"calm`, `"calm, dry`, `4"`, `thistle, 4"`, `"calm, dry"`]
   notes_at = each(0..=3)
+  lines = each(
+    ["date,from,to", "2026-03-01,A,B", "2026-04-01,C,D"],
+    ["date,from,to,by", "2026-03-01,A,B", "2026-04-01,C,D,me"],
+    ["date,from,to,by", "2026-03-01,A,B,me", "2026-04-01,C,D"],
+  )
+  has_short_row = lines.any(line => line.count(",") < lines[0].count(","))
   var text = ""
-  for line in ["date,from,to", "2026-03-01,A,B", "2026-04-01,C,D"] {
+  for line in lines {
     var cells = line.split(',').list()
     cells.insert(notes_at, notes[each(0..notes.size)])
     text += cells.join(",") + "\n"
   }
 
   rows = Sheet.changes.rows(text) catch _ {
-    expect text.lines().any(line => line.count(`"`) == 1)
+    expect has_short_row or text.lines().any(line => line.count(`"`) == 1)
     return
   }
 
