@@ -55,7 +55,7 @@ SPEC.md leaves these open. Each has the answer that the program gives today.
 - Names and column headings match whatever their case. Rows and columns may be in any order, and
   extra columns and empty rows are ignored. Files are UTF-8, with commas between cells.
 - A quoted cell or heading may have several lines, but it's refused if a line that it adds to the
-  file has commas enough for a whole row. Otherwise two ditto marks (") in a column of notes would
+  file has commas enough for a row. Otherwise two ditto marks (") in a column of notes would
   hide the rows between them.
 - The first mistake in the records stops the run, with its file and line, and no sowing is judged.
 - The report follows the order of plan.csv. An empty plan is reported as such, and exits with 0.

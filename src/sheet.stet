@@ -37,8 +37,8 @@ fn Sheet.parse_rows(self, text: Str) -> List<Row> {
   var reader = csv.reader(text, ',')
   headings: List<Text> = if next_filled(edit reader) { reader.row } else { [] }
   positions = @find_columns(headings, reader.line)
-  first_column = positions.values().min() else panic("every sheet has a column")
-  @refuse_hidden_rows(headings, first_column, reader.line)
+  in_order = positions.values().sorted()
+  @refuse_hidden_rows(headings, in_order, reader.line)
 
   var rows = List<Row>()
   while next_filled(edit reader) {
@@ -46,7 +46,7 @@ fn Sheet.parse_rows(self, text: Str) -> List<Row> {
       fail csv.ParseError { line: reader.line, kind: :wrong_cell_count }
     }
 
-    @refuse_hidden_rows(reader.row, first_column, reader.line)
+    @refuse_hidden_rows(reader.row, in_order, reader.line)
     var cells = Map<Text, Text>()
     for column, at in positions { cells[column] = unicode.trim(reader.row[at]) }
     rows.push(Row { sheet: self, line: reader.line, cells })
@@ -82,11 +82,14 @@ fn Sheet.find_columns(self, headings: [Text], line: Size) -> Map<Text, Int> {
 
 // Two stray quotes, such as ditto marks among the notes, are valid CSV: all that lies between them
 // is one cell, and the treatments in it would go unchecked. So of a row's lines, only the one that
-// has the first column to be read may have as many cells as a whole row.
-fn Sheet.refuse_hidden_rows(self, cells: [Text], first_column: Int, line: Int) {
-  own_line = cells[..first_column].sum(cell => cell.count("\n"))
+// has the first column to be read may have cells enough for a row. `positions` are in order.
+fn Sheet.refuse_hidden_rows(self, cells: [Text], positions: [Int], line: Int) {
+  own_line = cells[..positions[0]].sum(cell => cell.count("\n"))
   for at, text in cells.join(",").lines() {
-    if at != own_line and text.split(',').count() >= cells.size {
+    // The row that opens a quote may have left off extra columns. If the one that closes it had,
+    // the count of cells would be wrong.
+    enough = if at < own_line { positions[positions.size - 1] + 1 } else { cells.size }
+    if at != own_line and text.split(',').count() >= enough {
       advice = "remove both quotes, or put the note on one line"
       fail @error(line, "a quote here isn't closed until a later row; {advice}")
     }
