@@ -3,31 +3,9 @@
 ## Open questions
 SPEC.md leaves these open. Each has the answer that the program gives today.
 
-- **Does rain on the day of the treatment count?** No. A daily reading can't say whether it fell
-  before the sprayer went through. For the same reason, rain on the day of sowing doesn't count.
-- **What if no label condition covers a product, crop and soil?** The sowing doesn't pass, however
-  old the treatment is. A crop that needs no wait takes a row with 0 months and 0 mm.
-- **When a joined field is split again, which part gets which history?** The records have no map, so
-  every new part inherits all of it, even a part that takes an old name back.
-- **Which soil counts, if ground was recorded as one soil before a change and another after it?**
-  Both. So treated clay that's joined into a sandy field, under that field's name, waits as sand
-  too. Under a new name with no soil of its own, it waits only as clay.
-- **When does a month from the 31st end, if the next month is shorter?** On that month's last day.
-- **Can a farm have several rain gauges, or a label several rates?** No. One rain record covers the
-  farm, and a product whose wait depends on its rate takes a name for each rate.
-- **Should a wait allow for a treatment or a change that's dated after the planned sowing?** It
-  doesn't, since neither counts against the planned date. But a sowing that's put off could run into
-  one, and rule 6 would then be false, so the report says to check again with the new date.
-- **Does a reading that's dated in the future count?** Yes. The program doesn't look at today's date,
-  so a forecast that's entered in rain.csv is taken as rain that fell, and can make a sowing pass.
-  It could be refused instead, which would also stop a farmer from trying out a wet spring.
-- **Should an "ok" mention a treatment or a change that's dated after the sowing?** It doesn't. So a
-  treatment typed as 2062 for 2026, or a sowing typed with last year's date, can give a plain "ok".
-  A warning would catch those, but would also follow every spraying that's planned for the crop.
-- **Does the first reading after a gap count in full?** Yes. If the gauge wasn't emptied during the
-  gap, that reading may hold rain from before a treatment. It could be left out instead.
-- **Should the rain that's needed allow for readings after the planned date?** It doesn't. If that
-  date has passed, the report can ask for rain that has fallen since.
+- **Should an "ok" show a later treatment of the field that it was split from?** It doesn't, since
+  rule 7 goes by the sown field's name. Say North is treated in 2026 and then split into North and
+  Strip. If the treatment is typed as 2062, North's "ok" shows it, but Strip's stands alone.
 - **Should a column such as "product 2" be refused?** It's ignored like any extra column, so a tank
   mix that's written across one row has only its first product checked.
 
@@ -38,9 +16,30 @@ SPEC.md leaves these open. Each has the answer that the program gives today.
 4. A sowing passes only when all applicable conditions are met, both the months and the rain.
 5. A sowing never passes because a label is missing or a name is misspelled.
 6. The days and millimeters that I'm told to wait for are enough, and no more than the planned date
-   is short of.
+   is short of. The exception is ground with a later treatment or change, which a sowing that's put
+   off could run into. A risky sowing there gets the "check again" line, and no longer wait.
+7. An "ok" stands alone exactly when its field has no later treatment and no later change.
+8. A "not counted" line never changes a verdict, a total or the exit code.
+9. The program never looks at today's date, so the same records always give the same report.
 
 ## Other rules
+- A sown field's next change is the earliest one after the sowing that has the field under `from`.
+- Under an "ok", each treatment that names the sown field and is dated after the sowing gets a "not
+  counted" line, whatever its label says, in the order of treatments.csv. If there's a next change,
+  these go up to and include its day, and one line for that change follows them.
+- Rain on the day of a treatment doesn't count. Rain on or after the planned date doesn't lessen
+  what's needed, even if it has fallen since.
+- Each reading is taken as that day's rain alone, also after a gap.
+- One rain gauge covers the farm, and a label has one rate. A product whose wait depends on its rate
+  takes a name for each rate.
+- If no label condition covers a product, crop and soil, the sowing doesn't pass, however old the
+  treatment is. A crop that needs no wait takes a row with 0 months and 0 mm.
+- When a joined field is split again, every new part inherits its whole history, even a part that
+  takes an old name back.
+- Ground that was recorded as one soil before a change and another after it counts as both. So
+  treated clay that's joined into a sandy field, under that field's name, waits as sand too. Under a
+  new name with no soil of its own, it waits only as clay.
+- A month from the 31st ends on the next month's last day, if that month is shorter.
 - A treatment on the day of sowing counts against it, and a later one doesn't.
 - A treatment on the day of a change may name a field on either side of it. If the name is on both
   sides, it counts on both. A sowing on that day has to name a new field.
@@ -54,6 +53,8 @@ SPEC.md leaves these open. Each has the answer that the program gives today.
 - Rain has at most three decimal places, months are whole, and a date can be in rain.csv only once.
 - Names and column headings match whatever their case. Rows and columns may be in any order, and
   extra columns and empty rows are ignored. Files are UTF-8, with commas between cells.
+- A file that isn't UTF-8 is refused with the line of its first bad byte, and the advice to save it
+  as "CSV UTF-8". A line ends at LF or CR LF.
 - A quoted cell or heading may have several lines, but it's refused if a line that it adds to the
   file has commas enough for a row. Otherwise two ditto marks (") in a column of notes would
   hide the rows between them.
