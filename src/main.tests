@@ -106,6 +106,20 @@ test "a treatment in the year 0026 doesn't pass for an old one" with scenarios {
   })
 }
 
+test "a tank mix's second product isn't passed over" with scenarios {
+  with_example(() => {
+    write_file(
+      "treatments.csv",
+      "date,field,product,Product 2\n2026-07-20,Ridge East,Quickfade,Duramet\n",
+    )
+    expect check_plan("2027-05-10,Ridge East,lentils") == CommandResult {
+      exit_code: 2,
+      stderr: `too-soon-to-sow: treatments.csv line 1: the column "Product 2" wouldn't be checked; `
+        + "give each of its values a row of its own, under \"product\", and remove the column\n",
+    }
+  })
+}
+
 test "a missing file isn't taken for an empty one" with scenarios {
   (lost, _) = example_files[each(0..example_files.size)]
   scenarios.run(main, autostart: false, files: example_files.filter(file => file.0 != lost), () => {
