@@ -1,3 +1,4 @@
+import random { Rng }
 import ./helpers { day, example_text }
 
 // Loads the example farm with more rows at the end of one sheet.
@@ -28,6 +29,69 @@ test "a misspelled name is refused wherever it is" {
   expect refusal(:treatments, "2026-01-01,Creek,wheat").contains(`no product called "wheat"`)
   expect refusal(:plan, "2027-05-01,Longacre,oats").contains(`no field called "Longacre"`)
   expect refusal(:plan, "2027-05-01,Long Acre,lentil").contains(`no crop called "lentil"`)
+}
+
+// Loads the example farm with one more column, at any position in one sheet.
+fn refusal_of_column(edit rng: Rng, changed: Sheet, heading: Str) -> Text {
+  position = rng.below(changed.columns.count(",") + 2)
+  cell = ["", "x"][rng.below(2)]
+  var text = ""
+  for at, line in example_text(changed.file_name()).lines() {
+    var cells = line.split(',').map(each => Text(each))
+    cells.insert(position, if at == 0 { "\"{heading}\"" } else { cell })
+    text += cells.join(",") + "\n"
+  }
+
+  _ = load(each => if each == changed { text } else { example_text(each.file_name()) }) catch e {
+    return "{e}"
+  }
+
+  "accepted"
+}
+
+// One of the sheet's columns in any mix of cases, and then what may stand before a number.
+fn random_stem(edit rng: Rng, sheet: Sheet) -> Text {
+  columns = sheet.columns.split(',').list()
+  var stem = ""
+  for c in columns[rng.below(columns.size)].chars {
+    stem.push_char(if rng.below(2) == 0 { c } else { unicode.upper_char(c) })
+  }
+
+  marks = [" ", "_", "-", "#", "\u{a0}", "\n"]
+  for _ in 0..rng.below(4) { stem += marks[rng.below(marks.size)] }
+  stem
+}
+
+test "a numbered copy of any column of any sheet is refused" (seed: u64) {
+  var rng = random.new(seed)
+  numbers = ["0", "1", "2", "02", "2026", "99999999999999999999"]
+  for sheet in Sheet.all {
+    padding = " ".repeat(rng.below(2))
+    heading = padding + random_stem(edit rng, sheet) + numbers[rng.below(numbers.size)] + padding
+    expect refusal_of_column(edit rng, sheet, heading).cut(';').0
+      == "{sheet.file_name()} line 1: the column \"{heading}\" wouldn't be checked"
+  }
+}
+
+test "a column that only resembles a numbered copy is ignored" (seed: u64) {
+  var rng = random.new(seed)
+  for sheet in Sheet.all {
+    stem = random_stem(edit rng, sheet)
+    of_another_sheet = if sheet == :rain { "product 2" } else { "mm 2" }
+    headings: List<Text> = [
+      "{stem}rate",
+      "{stem}rate 2",
+      "{stem}2 rate",
+      "{stem}2.5",
+      "{stem}2-3",
+      "{stem}#",
+      "by{stem}2",
+      "2026",
+      of_another_sheet,
+    ]
+    heading = headings[rng.below(headings.size)]
+    expect refusal_of_column(edit rng, sheet, heading) == "accepted"
+  }
 }
 
 test "a name is declared once, and can't be one of the labels' own words" {
