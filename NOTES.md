@@ -6,8 +6,6 @@ SPEC.md leaves these open. Each has the answer that the program gives today.
 - **Should an "ok" show a later treatment of the field that it was split from?** It doesn't, since
   rule 7 goes by the sown field's name. Say North is treated in 2026 and then split into North and
   Strip. If the treatment is typed as 2062, North's "ok" shows it, but Strip's stands alone.
-- **Should a column such as "product 2" be refused?** It's ignored like any extra column, so a tank
-  mix that's written across one row has only its first product checked.
 
 ## Rules that must always hold
 1. Rain that fell before a treatment never counts toward its wait.
@@ -21,6 +19,7 @@ SPEC.md leaves these open. Each has the answer that the program gives today.
 7. An "ok" stands alone exactly when its field has no later treatment and no later change.
 8. A "not counted" line never changes a verdict, a total or the exit code.
 9. The program never looks at today's date, so the same records always give the same report.
+10. A file with a numbered copy of one of its own columns never gets a report.
 
 ## Other rules
 - A sown field's next change is the earliest one after the sowing that has the field under `from`.
@@ -52,7 +51,9 @@ SPEC.md leaves these open. Each has the answer that the program gives today.
   taken for readings. A smaller code, such as 99.9, can't be told from rain.
 - Rain has at most three decimal places, months are whole, and a date can be in rain.csv only once.
 - Names and column headings match whatever their case. Rows and columns may be in any order, and
-  extra columns and empty rows are ignored. Files are UTF-8, with commas between cells.
+  empty rows are ignored. Files are UTF-8, with commas between cells.
+- In a numbered heading, any white space counts as a space, even a line break inside the cell, and
+  the digits may be of any script.
 - A file that isn't UTF-8 is refused with the line of its first bad byte, and the advice to save it
   as "CSV UTF-8". A line ends at LF or CR LF.
 - A quoted cell or heading may have several lines, but it's refused if a line that it adds to the

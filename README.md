@@ -49,6 +49,10 @@ Write dates like 2026-06-30. Separate several names in a cell with semicolons, e
 treatment, a sowing and a label's product take one name. Rain counts from the day after a treatment
 to the day before the sowing. If no label row covers a product, crop and soil, the sowing is risky.
 
+A heading that's one of its file's own columns followed by a whole number, such as `Product 2`,
+`crop_2` or `soil#2`, is refused. Other extra columns, such as `product rate`, are ignored, so **a
+product under any other heading isn't checked.** Give each product of a tank mix its own row.
+
 ## What's proved, and what's tested
 The proofs start from the names, dates and numbers that were read from the cells, and hold for any
 records that are accepted.
@@ -92,7 +96,7 @@ records that are accepted.
 - Splitting the files into rows and cells, reading the cells, and matching names to names.csv, which
   is what catches a misspelling. It's proved that loading makes as many changes, labels, treatments
   and sowings as it finds rows, and that each change, treatment and sowing is dated 1900 to 2099.
-- That good records are accepted, and the messages for bad ones.
+- That a numbered column is refused, that good records are accepted, and the messages for bad ones.
 - The counts of readings that are missing or not yet recorded, and the wording of the totals.
 - That the command passes the loaded records to the printing step, and exits with its code.
 

@@ -36,6 +36,7 @@ pub fn Sheet.rows(self, text: Str) -> List<Row> {
 fn Sheet.parse_rows(self, text: Str) -> List<Row> {
   var reader = csv.reader(text, ',')
   headings: List<Text> = if next_filled(edit reader) { reader.row } else { [] }
+  @refuse_numbered_columns(headings, reader.line)
   positions = @find_columns(headings, reader.line)
   in_order = positions.values().sorted()
   @refuse_hidden_rows(headings, in_order, reader.line)
@@ -62,6 +63,34 @@ fn next_filled(edit reader: csv.Reader) -> Bool {
   }
 
   false
+}
+
+// A column such as "Product 2" holds records and not notes, so ignoring it could pass a sowing that
+// it should stop.
+fn Sheet.refuse_numbered_columns(self, headings: [Text], line: Int) {
+  for heading in headings {
+    column = without_number(unicode.name_key(heading)) else continue
+    if @columns.split(',').has(column) {
+      advice = "{how_to_merge(self, column)}, under \"{column}\", and remove the column"
+      fail @error(line, "the column \"{heading}\" wouldn't be checked; {advice}")
+    }
+  }
+}
+
+// Gives "soil" for "soil #2", and none for a heading that doesn't end in a number.
+fn without_number(heading: Str) -> Text? {
+  (stem, number) = unicode.split_suffix_where(heading, unicode.is_digit)
+  if number.is_empty() { return none }
+  (name, _) = unicode.split_suffix_where(stem, c => c.is_space() or c is '_' | '-' | '#')
+  name
+}
+
+// A second row won't always do, since a field, a change and a day's rain each take just one.
+table how_to_merge(sheet: Sheet, column: Str) -> Str {
+  :fields  | "soil"         => "list a field's soils with semicolons between them"
+  :changes | "from" or "to" => "list a change's fields with semicolons between them"
+  :rain    | "mm"           => "keep one reading for each day"
+  _        | _              => "give each of its values a row of its own"
 }
 
 // Returns the position of each of the sheet's columns.

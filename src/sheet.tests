@@ -12,6 +12,11 @@ fn message_for(text: Str) -> Text {
   "accepted"
 }
 
+fn headings_error(sheet: Sheet, text: Str) -> InputError? {
+  _ = sheet.rows(text) catch e { return e }
+  none
+}
+
 test "a sheet is read as a spreadsheet saves it" {
   rows =
     Sheet.rain.rows("\u{feff}Notes, MM ,Date\r\n,,\r\n\r\n\"hail, then rain\", 4.5 ,2026-06-01\r\n")
@@ -64,6 +69,28 @@ test "a sheet is refused if it's unclear which cell to read" {
     == "changes.csv line 1: two columns have the same name"
   expect message_for("date,from,to\n2026-03-01,{each("A", "A,B,C")}\n")
     == "changes.csv line 2: a row has a different number of cells than the header"
+}
+
+test "a numbered column is refused with advice that suits it" {
+  (sheet, heading, advice) = each(
+    (Sheet.plan, "CROP_2", `give each of its values a row of its own, under "crop"`),
+    (Sheet.fields, "soil#2", `list a field's soils with semicolons between them, under "soil"`),
+    (Sheet.changes, "To-2", `list a change's fields with semicolons between them, under "to"`),
+    (Sheet.rain, "mm2", `keep one reading for each day, under "mm"`),
+  )
+  message = "the column \"{heading}\" wouldn't be checked; {advice}, and remove the column"
+  expect headings_error(sheet, "\n{sheet.columns},{heading}\n")
+    == InputError { sheet, line: 2, message }
+}
+
+test "columns that are all numbered get the same advice" {
+  expect message_for("date,from 1,from 2,to\n")
+    .contains(`"from 1" wouldn't be checked; list a change's fields`)
+}
+
+test "a rate, a year and another sheet's numbered column are ignored" {
+  text = "date,field,product,product rate,2026,crop 2\n2026-06-11,North,Quickfade,1.5,x,wheat\n"
+  expect Sheet.treatments.rows(text).map(row => row.text("product")) == ["Quickfade"]
 }
 
 test "a cell can list several names" {
