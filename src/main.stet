@@ -37,7 +37,7 @@ fn print_report(farm: Farm, plan: [Sowing]) -> u8 {
 fn main() -> u8 {
   options = cli.read<Options>("too-soon-to-sow") catch e { return cli.report(e) }
   folder = options.folder.path()
-  loaded = records.load(sheet => io.read_text("{folder}/{sheet.file_name()}")) catch e {
+  loaded = records.load(sheet => sheet.decode(io.read("{folder}/{sheet.file_name()}"))) catch e {
     return report_error(2, "{e}")
   }
 

@@ -120,6 +120,18 @@ test "a tank mix's second product isn't passed over" with scenarios {
   })
 }
 
+test "a file that isn't UTF-8 is refused with its line, and how to save it" with scenarios {
+  with_example(() => {
+    start = "date,field,product,notes\n2026-06-11,Creek,Lingerol,\n2026-06-11,House,Lingerol,25"
+    write_file("treatments.csv", concat([start, [0xb0], "C\n"]))
+    expect run_command(".") == CommandResult {
+      exit_code: 2,
+      stderr: "too-soon-to-sow: treatments.csv line 3: "
+        + "this line isn't UTF-8 text; save the file as \"CSV UTF-8\"\n",
+    }
+  })
+}
+
 test "a missing file isn't taken for an empty one" with scenarios {
   (lost, _) = example_files[each(0..example_files.size)]
   scenarios.run(main, autostart: false, files: example_files.filter(file => file.0 != lost), () => {

@@ -86,7 +86,7 @@ pub proof fn treated_ground_is_always_checked(
 }
 
 // `text_of` gives the contents of a sheet's file.
-pub fn load<E>(text_of: fn(Sheet) -> Text fails E) -> Records {
+pub fn load<E>(text_of: fn(Sheet) -> Text fails E | InputError) -> Records {
   // No change, label, treatment or sowing is dropped on the way, and the rain is the sheet's own.
   claim if succeeds {
     every Sheet.rows(sheet, _) returned rows {

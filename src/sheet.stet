@@ -28,6 +28,16 @@ fn Sheet.error(self, line: Int, message: Str) -> InputError {
   InputError { sheet: self, line, message }
 }
 
+// Turns the contents of the sheet's file into text.
+pub fn Sheet.decode(self, contents: [u8]) -> Text {
+  if contents.find_invalid_utf8() is some(at) {
+    line = 1 + contents[..at].count(byte => byte == '\n')
+    fail @error(line, `this line isn't UTF-8 text; save the file as "CSV UTF-8"`)
+  }
+
+  contents.utf8() else panic("no byte is invalid")
+}
+
 // Columns may be in any order, and others, such as a column of notes, are ignored.
 pub fn Sheet.rows(self, text: Str) -> List<Row> {
   @parse_rows(text) catch csv.ParseError(e) { fail @error(e.line, "{e.kind.message()}") }

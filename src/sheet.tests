@@ -24,6 +24,22 @@ test "a sheet is read as a spreadsheet saves it" {
   expect rows[0].text("mm") == "4.5" and "{rows[0].date()}" == "2026-06-01"
 }
 
+test "UTF-8 is decoded as it is" (text: Text) { expect Sheet.plan.decode(text) == text }
+
+test "the line of the first bad byte is counted as an editor shows it" {
+  (before, line) = each(
+    ("", 1),
+    ("date,mm", 1),
+    ("date,mm\n", 2),
+    ("\u{feff}date,mm,°C\r\n\r\n2026-06-01,4,", 3),
+    ("date,mm,notes\n2026-06-01,4,\"hail\n25", 3),
+  )
+  after = each("", "\n", "C\n")
+  var contents = concat([before, [u8(each(0xb0, 0xe9, 0xff))], after])
+  if each(false, true) { contents.extend(['\n', 0xb0]) }
+  expect Sheet.rain.decode(contents) fails InputError { line: found, .. } and found == line
+}
+
 test "extra columns may share a heading, and an empty row may have any width" {
   text = each(
     "date,flag,mm,flag\n2026-06-01,,4.5,E\n",
