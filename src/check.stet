@@ -1,5 +1,6 @@
 // Decides whether a sowing passes, from the treatments on its ground.
 import time { Date }
+import ./fields { Change }
 import ./labels { Condition, Wait, is_applicable, is_met }
 import ./land { Land, Patch, PlotId, held_ground_has_a_soil, parts_are_carried }
 import ./names { Crop, Field, Product, Soil }
@@ -8,7 +9,14 @@ import ./rain { RainRecord }
 // `plots` has two entries if the field changed on the day of the treatment and kept its name.
 pub data Treatment { date: Date, field: Field, plots: List<PlotId>, product: Product, line: Int }
 pub data Sowing { date: Date, field: Field, plot: PlotId, crop: Crop }
-pub data Farm { land: Land, labels: List<Condition>, rain: RainRecord, treatments: List<Treatment> }
+
+pub data Farm {
+  land: Land,
+  changes: List<Change>,
+  labels: List<Condition>,
+  rain: RainRecord,
+  treatments: List<Treatment>,
+}
 
 pub data Unmet { condition: Condition, wait: Wait }
 

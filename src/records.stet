@@ -9,15 +9,15 @@ import ./names { Crop, Field, Product, Soil }
 import ./rain { DailyRain, Millimeters, RainRecord, Reading }
 import ./sheet { InputError, Row, Sheet }
 
-// What fields.csv and changes.csv said, and the fields that were worked out from them.
-spec data Origin { entries: Map<Field, FieldEntry>, changes: List<Change>, fields: Fields }
+// What fields.csv said, and the fields that were worked out from it and the farm's changes.
+spec data Origin { entries: Map<Field, FieldEntry>, fields: Fields }
 
 pub type Records {
   pub readonly farm: Farm,
   pub readonly plan: List<Sowing>,
   origin: ProofOnly<Origin>,
 }
-  claim @origin.fields.follows(@origin.entries, @origin.changes)
+  claim @origin.fields.follows(@origin.entries, @farm.changes)
   claim identical(@farm.land, @origin.fields.land)
   // Each treatment and each sowing is on the ground that its field's name meant on its day.
   claim every treatment in @farm.treatments { is_placed(treatment, @origin.fields) }
@@ -27,7 +27,7 @@ pub type Records {
   // A mistyped century can't serve a wait, or put a treatment after the sowing that it should stop.
   claim every treatment in @farm.treatments { is_modern(treatment.date) }
   claim every sowing in @plan { is_modern(sowing.date) }
-  claim every change in @origin.changes { is_modern(change.date) }
+  claim every change in @farm.changes { is_modern(change.date) }
 
 spec fn is_modern(date: Date) -> Bool { date.year / 100 is 19 | 20 }
 
@@ -55,13 +55,7 @@ pub proof fn treated_ground_is_always_checked(
 
   // On the day of a change, the treatment may have come before it.
   require treatment.date.day_number() - 1 <= since <= treatment.date.day_number()
-  require flows(
-    records.origin.changes,
-    treatment.field,
-    since,
-    sowing.field,
-    sowing.date.day_number(),
-  )
+  require flows(farm.changes, treatment.field, since, sowing.field, sowing.date.day_number())
 
   claim any soil: Soil {
     farm.exposes(sowing, treatment, soil)
@@ -72,7 +66,7 @@ pub proof fn treated_ground_is_always_checked(
   ground_is_never_lost(
     origin.fields,
     origin.entries,
-    origin.changes,
+    farm.changes,
     treatment.field,
     since,
     sowing.field,
@@ -91,7 +85,7 @@ pub fn load<E>(text_of: fn(Sheet) -> Text fails E | InputError) -> Records {
   claim if succeeds {
     every Sheet.rows(sheet, _) returned rows {
       match sheet {
-        :changes => result.origin.changes.size == rows.size
+        :changes => result.farm.changes.size == rows.size
         :labels => result.farm.labels.size == rows.size
         :treatments => result.farm.treatments.size == rows.size
         :plan => result.plan.size == rows.size
@@ -107,6 +101,7 @@ pub fn load<E>(text_of: fn(Sheet) -> Text fails E | InputError) -> Records {
   history = Fields(entries, changes) catch e { fail explain(e) }
   farm = Farm {
     land: history.land,
+    changes,
     labels: Sheet.labels.rows(text_of(:labels)).map(row => read_condition(row, known)),
     rain: read_rain(Sheet.rain.rows(text_of(:rain))),
     treatments: Sheet.treatments.rows(text_of(:treatments))
@@ -114,7 +109,7 @@ pub fn load<E>(text_of: fn(Sheet) -> Text fails E | InputError) -> Records {
   }
 
   plan = Sheet.plan.rows(text_of(:plan)).map(row => read_sowing(row, known, history))
-  Records { farm, plan, origin: proof_only(Origin { entries, changes, fields: history }) }
+  Records { farm, plan, origin: proof_only(Origin { entries, fields: history }) }
 }
 
 // What labels.csv writes in place of a list of names.
