@@ -31,6 +31,16 @@ after that date, waiting may not be enough, and the report tells you to check ag
 one. The command exits with 0 if every sowing passes, 1 if any is risky, 2 if the records can't be
 read, and 3 if the report can't be written, or 141 if that's because its pipe was closed.
 
+A treatment or a change that's dated after a sowing doesn't count against it. A mistyped year can
+put one there, so an "ok" shows its field's later treatments, up to the day of its next change, and
+then that change. These lines don't alter the verdict, the totals or the exit code.
+
+```text
+ok     2026-04-20  canola in Creek
+  not counted: Lingerol, applied to Creek on 2026-06-11, after the sowing (treatments.csv line 3)
+  not counted: Creek changes on 2026-12-15, after the sowing (changes.csv line 3)
+```
+
 ## Your records
 Copy [example/](example), whose products and labels are made up, and fill in its seven CSV files.
 All seven must be there, even if one has only its first row.

@@ -144,3 +144,22 @@ pub fn World.is_touched_after(self, field: FieldName, sown: Date) -> Bool {
   @sprays.any(spray => spray.field == field and spray.date > sown)
     or @redraws.any(redraw => redraw.from.has(field) and redraw.date > sown)
 }
+
+// Lives on from the sowing until the field is redrawn. Returns the positions of its sprays in that
+// time, in the order of their rows, and the position of that redraw.
+pub fn World.aftermath(self, field: FieldName, sown: Date) -> (List<Int>, Int?) {
+  dates = @sprays.map(spray => spray.date) + @redraws.map(redraw => redraw.date)
+  var sprayed = List<Int>()
+  for today in sown.through(dates.max() else sown) {
+    if today == sown { continue }
+    for index, spray in @sprays {
+      if spray.date == today and spray.field == field { sprayed.push(index) }
+    }
+
+    for index, redraw in @redraws {
+      if redraw.date == today and redraw.from.has(field) { return (sprayed.sorted(), index) }
+    }
+  }
+
+  (sprayed.sorted(), none)
+}

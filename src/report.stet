@@ -1,7 +1,8 @@
 // Words the result for the farmer.
-import ./check { Farm, Risk, Sowing, Unmet }
+import ./check { Farm, Risk, Sowing, Treatment, Unmet }
 import ./needs { Needs, Verdict, has_later_records }
 import ./rain { Millimeters, UnreadDays }
+import ./uncounted { Uncounted }
 
 pub data Report { text: Text, all_pass: Bool }
 
@@ -35,7 +36,9 @@ const recheck_warning =
 fn entry(farm: Farm, sowing: Sowing) -> Report {
   claim result.all_pass == farm.passes(sowing)
   claim if farm.passes(sowing) {
-    result.text == "ok     {sowing.date}  {sowing.crop} in {sowing.field}\n"
+    result.text
+      == "ok     {sowing.date}  {sowing.crop} in {sowing.field}\n"
+        + describe_uncounted(farm, sowing)
   }
 
   claim if not farm.passes(sowing) {
@@ -53,7 +56,9 @@ fn entry(farm: Farm, sowing: Sowing) -> Report {
 
   verdict = Verdict(farm, sowing)
   heading = "{sowing.date}  {sowing.crop} in {sowing.field}"
-  if verdict.risks.is_empty() { return Report { text: "ok     {heading}\n", all_pass: true } }
+  if verdict.risks.is_empty() {
+    return Report { text: "ok     {heading}\n" + describe_uncounted(farm, sowing), all_pass: true }
+  }
 
   var text = "RISKY  {heading}: needs {describe_needs(verdict.needs)}\n"
   text += describe_risks(farm, sowing, verdict.risks)
@@ -61,12 +66,31 @@ fn entry(farm: Farm, sowing: Sowing) -> Report {
   Report { text, all_pass: false }
 }
 
+fn describe_uncounted(farm: Farm, sowing: Sowing) -> Text {
+  found = Uncounted(farm, sowing)
+  var text = ""
+  for treatment in found.treatments {
+    text += "  not counted: {describe_treatment(treatment)}, after the sowing"
+    text += " (treatments.csv line {treatment.line})\n"
+  }
+
+  if found.next_change is some(change) {
+    text += "  not counted: {sowing.field} changes on {change.date}, after the sowing"
+    text += " (changes.csv line {change.line})\n"
+  }
+
+  text
+}
+
+fn describe_treatment(treatment: Treatment) -> Text {
+  "{treatment.product}, applied to {treatment.field} on {treatment.date}"
+}
+
 fn describe_risks(farm: Farm, sowing: Sowing, risks: [Risk]) -> Text {
   var text = ""
   for risk in risks {
     treatment = risk.treatment
-    text += "  {treatment.product}, applied to {treatment.field} on {treatment.date}"
-    text += " (treatments.csv line {treatment.line})\n"
+    text += "  {describe_treatment(treatment)} (treatments.csv line {treatment.line})\n"
     unread = farm.rain.unread_between(treatment.date, sowing.date)
     for unmet in risk.unmet { text += describe_unmet(unmet, unread) }
     for soil in risk.unlabeled.sorted() {

@@ -155,10 +155,28 @@ fn expected_culprit(world: World, crop: CropName, culprit: Culprit) -> List<Text
   lines
 }
 
+fn expected_uncounted(world: World, planned: Planned) -> List<Text> {
+  (sprayed, redrawn) = world.aftermath(planned.field, planned.date)
+  var lines = sprayed.map(at => {
+    spray = world.sprays[at]
+    applied = "{spray.product.name}, applied to {planned.field.name} on {spray.date}"
+    "  not counted: {applied}, after the sowing (treatments.csv line {at + 2})"
+  })
+
+  if redrawn is some(at) {
+    changed = "{planned.field.name} changes on {world.redraws[at].date}"
+    lines.push("  not counted: {changed}, after the sowing (changes.csv line {at + 2})")
+  }
+
+  lines
+}
+
 fn expected_sowing(world: World, planned: Planned) -> List<Text> {
   culprits = world.culprits(planned.field, planned.crop, planned.date)
   heading = "{planned.date}  {planned.crop.name} in {planned.field.name}"
-  if culprits.is_empty() { return ["ok     {heading}"] }
+  if culprits.is_empty() {
+    return ["ok     {heading}"] + expected_uncounted(world, planned)
+  }
 
   shortfalls = culprits.flat_map(culprit => culprit.shortfalls)
   days = shortfalls.map(short => short.days).max() else 0
@@ -212,7 +230,15 @@ test "the generated farms reach every kind of cell, and every line that a near d
   }
 
   in_reports = [
-    "ok  ", "days short", "0.001 mm short", "readings missing", "not yet", "unknown", "again",
+    "ok  ",
+    "days short",
+    "0.001 mm short",
+    "readings missing",
+    "not yet",
+    "unknown",
+    "again",
+    "sowing (treatments.csv",
+    "sowing (changes.csv",
   ]
   in_sheets = [",\n", ".254\n", "canola;", "loam;", ",other,", ",any,"]
   for wanted in in_reports { expect seen.contains(wanted) }
