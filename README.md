@@ -96,6 +96,11 @@ records that are accepted.
 - Each sowing gets one entry, in the plan's order. It begins with "ok" if the sowing passes, and
   otherwise with "RISKY". That report is all that the printing step writes, and the step's exit code
   is 0 if every sowing passes, and otherwise 1.
+- An "ok" stands alone exactly when no later treatment names its field, and no later change has it
+  under `from`. The totals and the exit code go only by which sowings pass, so a "not counted" line
+  can't alter them.
+- The records that are found for those lines are exactly the field's next change, and its later
+  treatments up to and including that day, in order. What each line says is only tested.
 - The days and millimeters after "needs" meet every row that applies to the planned date, and no
   fewer would. Writing the millimeters as a decimal is only tested.
 - If you wait those days and record that much more rain, a sowing on the same ground passes, unless

@@ -32,14 +32,24 @@ fn summary(risky_count: Int, total: Int) -> Text {
 const recheck_warning =
   "  this ground has a later treatment or change, so check again with the new date\n"
 
+// Whether no treatment or change of the sown field is dated after the sowing.
+spec fn is_last_record(farm: Farm, sowing: Sowing) -> Bool {
+  farm.treatments.all(treatment => treatment.field != sowing.field or treatment.date <= sowing.date)
+    and farm.changes.all(change => not change.from.has(sowing.field) or change.date <= sowing.date)
+}
+
 // The part of the report that's about one sowing.
 fn entry(farm: Farm, sowing: Sowing) -> Report {
+  spec ok_line = "ok     {sowing.date}  {sowing.crop} in {sowing.field}\n"
   claim result.all_pass == farm.passes(sowing)
   claim if farm.passes(sowing) {
-    result.text
-      == "ok     {sowing.date}  {sowing.crop} in {sowing.field}\n"
-        + describe_uncounted(farm, sowing)
+    any found: Uncounted {
+      found.is_exact(farm, sowing) and result.text == ok_line + describe_uncounted(sowing, found)
+    }
   }
+
+  // No plain "ok" hides a record of its field, and no "ok" has a warning without one.
+  claim if farm.passes(sowing) { (result.text == ok_line) == is_last_record(farm, sowing) }
 
   claim if not farm.passes(sowing) {
     any needs: Needs {
@@ -57,7 +67,8 @@ fn entry(farm: Farm, sowing: Sowing) -> Report {
   verdict = Verdict(farm, sowing)
   heading = "{sowing.date}  {sowing.crop} in {sowing.field}"
   if verdict.risks.is_empty() {
-    return Report { text: "ok     {heading}\n" + describe_uncounted(farm, sowing), all_pass: true }
+    left_out = describe_uncounted(sowing, Uncounted(farm, sowing))
+    return Report { text: "ok     {heading}\n" + left_out, all_pass: true }
   }
 
   var text = "RISKY  {heading}: needs {describe_needs(verdict.needs)}\n"
@@ -66,8 +77,9 @@ fn entry(farm: Farm, sowing: Sowing) -> Report {
   Report { text, all_pass: false }
 }
 
-fn describe_uncounted(farm: Farm, sowing: Sowing) -> Text {
-  found = Uncounted(farm, sowing)
+fn describe_uncounted(sowing: Sowing, found: Uncounted) -> Text {
+  claim result.is_empty() == (found.treatments.is_empty() and found.next_change is none)
+
   var text = ""
   for treatment in found.treatments {
     text += "  not counted: {describe_treatment(treatment)}, after the sowing"
