@@ -43,7 +43,8 @@ ok     2026-04-20  canola in Creek
 
 ## Your records
 Copy [example/](example), whose products and labels are made up, and fill in its seven CSV files.
-All seven must be there, even if one has only its first row.
+All seven must be there, even if one has only its first row. In a spreadsheet, save each as
+"CSV UTF-8".
 
 | File | Columns | What goes in it |
 |-|-|-|
@@ -58,6 +59,10 @@ All seven must be there, even if one has only its first row.
 Write dates like 2026-06-30. Separate several names in a cell with semicolons, except that a
 treatment, a sowing and a label's product take one name. Rain counts from the day after a treatment
 to the day before the sowing. If no label row covers a product, crop and soil, the sowing is risky.
+
+rain.csv is for measured rain only. The program never looks at today's date, so a forecast would
+count as rain that fell. Each reading is taken as that day's rain alone, also after a gap, so leave
+`mm` empty if the gauge held rain from before a treatment.
 
 A heading that's one of its file's own columns followed by a whole number, such as `Product 2`,
 `crop_2` or `soil#2`, is refused. Other extra columns, such as `product rate`, are ignored, so **a
