@@ -45,3 +45,11 @@ test "$(tail -n 1 out)" = '500 sowings checked: 250 risky, 250 ok.'
 
 # The last treatment was on 1 July 2026, and 167 mm fell after it.
 test "$(grep -c '^RISKY .* canola in A[0-9]*: needs 61 more days and 33 mm more rain$' out)" = 250
+
+# With no changes, and a plan that's older than every treatment, each one is shown as not counted.
+echo date,from,to > changes.csv
+grep -v '^J' fields.csv > edited && mv edited fields.csv
+sed 's/^2027/1996/' plan.csv > edited && mv edited plan.csv
+"$PROGRAM" . > out
+test "$(tail -n 1 out)" = '500 sowings checked: 0 risky, 500 ok.'
+test "$(grep -c '^  not counted: ' out)" = 60000
