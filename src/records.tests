@@ -64,7 +64,7 @@ fn random_stem(edit rng: Rng, sheet: Sheet) -> Text {
 
 test "a numbered copy of any column of any sheet is refused" (seed: u64) {
   var rng = random.new(seed)
-  numbers = ["0", "1", "2", "02", "2026", "99999999999999999999"]
+  numbers = ["0", "1", "2", "02", "2026", "99999999999999999999", "２"]
   for sheet in Sheet.all {
     padding = " ".repeat(rng.below(2))
     heading = padding + random_stem(edit rng, sheet) + numbers[rng.below(numbers.size)] + padding
