@@ -33,7 +33,9 @@ read, and 3 if the report can't be written, or 141 if that's because its pipe wa
 
 A treatment or a change that's dated after a sowing doesn't count against it. A mistyped year can
 put one there, so an "ok" shows its field's later treatments, up to the day of its next change, and
-then that change. These lines don't alter the verdict, the totals or the exit code.
+then that change. These lines don't alter the verdict, the totals or the exit code. They can't show
+every wrong year: a treatment typed as 2006 for 2026 just looks old, and one typed as 2062 isn't
+shown under a part that was split off with another name.
 
 ```text
 ok     2026-04-20  canola in Creek
@@ -105,7 +107,7 @@ records that are accepted.
   under `from`. The totals and the exit code go only by which sowings pass, so a "not counted" line
   can't alter them.
 - The records that are found for those lines are exactly the field's next change, and its later
-  treatments up to and including that day, in order. What each line says is only tested.
+  treatments up to and including that day, in order. Printing a line for each is only tested.
 - The days and millimeters after "needs" meet every row that applies to the planned date, and no
   fewer would. Writing the millimeters as a decimal is only tested.
 - If you wait those days and record that much more rain, a sowing on the same ground passes, unless
