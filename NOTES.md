@@ -1,11 +1,7 @@
 # Notes
 
 ## Open questions
-SPEC.md leaves these open. Each has the answer that the program gives today.
-
-- **Should an "ok" show a later treatment of the field that it was split from?** It doesn't, since
-  rule 7 goes by the sown field's name. Say North is treated in 2026 and then split into North and
-  Strip. If the treatment is typed as 2062, North's "ok" shows it, but Strip's stands alone.
+None.
 
 ## Rules that must always hold
 1. Rain that fell before a treatment never counts toward its wait.
@@ -20,12 +16,17 @@ SPEC.md leaves these open. Each has the answer that the program gives today.
 8. A "not counted" line never changes a verdict, a total or the exit code.
 9. The program never looks at today's date, so the same records always give the same report.
 10. A file with a numbered copy of one of its own columns never gets a report.
+11. Advice only adds lines. Past rain never changes a verdict, a need, a total or the exit code.
+12. If a past year's rain came again just as it was laid, the wait would be over on that year's
+    date, and no sooner. For rules 1 and 2, laid rain is new rain on the day that it's laid on.
+13. A crop is offered exactly when planning it there on that date would give "ok".
 
 ## Other rules
 - A sown field's next change is the earliest one after the sowing that has the field under `from`.
 - Under an "ok", each treatment that names the sown field and is dated after the sowing gets a "not
   counted" line, whatever its label says, in the order of treatments.csv. If there's a next change,
-  these go up to and include its day, and one line for that change follows them.
+  these go up to and include its day, and one line for that change follows them. An "ok" doesn't
+  show later treatments of the field that it was split from.
 - Rain on the day of a treatment doesn't count. Rain on or after the planned date doesn't lessen
   what's needed, even if it has fallen since.
 - Each reading is taken as that day's rain alone, also after a gap.
@@ -61,3 +62,20 @@ SPEC.md leaves these open. Each has the answer that the program gives today.
   hide the rows between them.
 - The first mistake in the records stops the run, with its file and line, and no sowing is judged.
 - The report follows the order of plan.csv. An empty plan is reported as such, and exits with 0.
+
+### With `--advice`
+- The unrecorded days begin the day after the last reading, and an empty `mm` is no reading. Past
+  years run back to back before that day, each starting on its month and day, or on 28 February
+  where there's no 29th. A year that starts before the first reading, or has none, is left out.
+- To try a year, the record is laid from that year's start, day for day, over the unrecorded days.
+  It runs on through the later years to the last reading, and then gives nothing. Missing readings
+  give nothing, and gaps before the last reading aren't filled.
+- In that year, the wait is over on the first date, from the planned one on, that meets every
+  condition that applies to the planned sowing. Real and laid rain both count, after the treatment
+  and before that date. The date may never come, and one after the year 9999 is taken as never.
+- A risky sowing is due an outlook if it needs rain and lacks no label condition. It has a line for
+  the planned date, and for the first dates by which the wait is over in at least half of the years,
+  nine in ten, and all. Each date is given once, and a share that's never reached is left out.
+- A risky sowing's treatments are followed by its outlook, the other crops and any "check again".
+- If any sowing is due an outlook, a line after the totals gives the years used and their days
+  without a reading. If no year can be used it says so, and there are no outlook lines.
