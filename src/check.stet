@@ -10,7 +10,9 @@ import ./rain { RainRecord }
 pub data Treatment { date: Date, field: Field, plots: List<PlotId>, product: Product, line: Int }
 pub data Sowing { date: Date, field: Field, plot: PlotId, crop: Crop }
 
+// `crops` is in the order of names.csv.
 pub data Farm {
+  crops: List<Crop>,
   land: Land,
   changes: List<Change>,
   labels: List<Condition>,
@@ -184,6 +186,17 @@ pub fn Farm.risks(self, sowing: Sowing) -> List<Risk> {
 
   patches = @land.patches(sowing.plot)
   @treatments.filter_map(treatment => @risk(sowing, patches, treatment))
+}
+
+// The crops that would pass in the sowing's field, on its date.
+pub fn Farm.passing_crops(self, sowing: Sowing) -> List<Crop> {
+  patches = @land.patches(sowing.plot)
+  on_ground =
+    @treatments.filter(treatment => not @exposed_soils(sowing, patches, treatment).is_empty())
+  @crops.filter(crop => {
+    instead = Sowing { ..sowing, crop }
+    on_ground.all(treatment => @risk(instead, patches, treatment) is none)
+  })
 }
 
 // Joining or splitting fields never clears a sowing that a treatment would have stopped on a part.

@@ -19,7 +19,14 @@ fn farm(treated: PlotId, labels: List<Condition>) -> Farm {
   }
 
   record = rain_record([("2026-05-31", 500), ("2026-06-01", 500), ("2026-06-02", 100)])
-  Farm { land: ground, changes: [], labels, rain: record, treatments: [treatment] }
+  Farm {
+    crops: ["canola"],
+    land: ground,
+    changes: [],
+    labels,
+    rain: record,
+    treatments: [treatment],
+  }
 }
 
 fn canola(date: Str) -> Sowing {

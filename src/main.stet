@@ -1,4 +1,4 @@
-// too-soon-to-sow FOLDER
+// too-soon-to-sow [--advice] FOLDER
 //
 // Reads a farm's records from FOLDER, and prints which of the planned sowings are risky.
 import cli
@@ -13,6 +13,7 @@ import ./report { Report }
 data Options {
   // has names.csv, fields.csv, changes.csv, labels.csv, treatments.csv, rain.csv and plan.csv
   folder: cli.File,
+  advice: Bool,  // say what else could be sown
 }
 
 Options is cli.Cli { folder as "FOLDER" }
@@ -23,13 +24,13 @@ fn report_error(exit_code: u8, message: Str) -> u8 {
 }
 
 // Returns the exit code.
-fn print_report(farm: Farm, plan: [Sowing]) -> u8 {
-  claim if succeeds { io.printed() == Report(farm, plan).text }
+fn print_report(farm: Farm, plan: [Sowing], with_advice: Bool) -> u8 {
+  claim if succeeds { io.printed() == Report(farm, plan, with_advice).text }
   claim if succeeds {
     result == if every sowing in plan { farm.passes(sowing) } { 0 } else { 1 }
   }
 
-  checked = Report(farm, plan)
+  checked = Report(farm, plan, with_advice)
   io.with_stdout(print => print(checked.text))
   if checked.all_pass { 0 } else { 1 }
 }
@@ -41,7 +42,7 @@ fn main() -> u8 {
     return report_error(2, "{e}")
   }
 
-  print_report(loaded.farm, loaded.plan) catch e {
+  print_report(loaded.farm, loaded.plan, options.advice) catch e {
     report_error(3, "the output is incomplete: {e}")
   }
 }

@@ -27,6 +27,46 @@ fn with_north_and_strip(changes: Str, treatments: Str, scene: fn()) {
   })
 }
 
+// Runs a test's commands on a farm whose Creek had Lingerol in June 2026, and 60 mm since.
+fn with_creek_and_house(scene: fn()) {
+  with_example(() => {
+    crops = "crop,wheat; canola; Barley; lentils; oats"
+    write_file("names.csv", "kind,name\nsoil,sand; clay\n{crops}\nproduct,Lingerol; Duramet\n")
+    write_file("fields.csv", "field,soil\nCreek,sand\nHouse,clay\n")
+    write_file("changes.csv", "date,from,to\n")
+    write_file("labels.csv", lingerol_label)
+    write_treatments("2026-06-11,Creek,Lingerol")
+    write_rain("""
+      2023-01-08,0
+      2023-02-01,10
+      2023-06-15,30
+      2024-05-01,45
+      2025-04-20,40
+      2026-03-10,40
+      2026-07-01,60
+      2027-01-07,0
+      2027-01-08,
+      """)
+    scene()
+  })
+}
+
+const lingerol_label = """
+  product,crop,soil,months,rain_mm
+  Lingerol,canola,any,9,100
+  Lingerol,Barley; wheat,any,0,0
+  Lingerol,lentils,any,12,0
+
+  """
+
+fn write_treatments(rows: Str) { write_file("treatments.csv", "date,field,product\n{rows}") }
+fn write_rain(rows: Str) { write_file("rain.csv", "date,mm\n{rows}") }
+
+fn advise_on(rows: Str) -> CommandResult {
+  write_file("plan.csv", "date,field,crop\n{rows}")
+  run_command(each(". --advice", "--advice ."))
+}
+
 const example_report = """
   RISKY  2027-04-20  canola in Home Block: needs 52 more days and 61.8 mm more rain
     Lingerol, applied to Creek on 2026-06-11 (treatments.csv line 3)
@@ -153,6 +193,33 @@ test "a risky sowing gets no lines for what wasn't counted" with scenarios {
     """
   with_north_and_strip("", "2026-06-11,North,Lingerol\n2027-05-20,North,Quickfade", () => {
     expect check_plan("2027-04-20,North,canola\n2027-04-20,North,wheat\n2027-04-20,Strip,canola")
+      == CommandResult { exit_code: 1, stdout }
+  })
+}
+
+test "advice offers other crops, in the order and spelling of names.csv" with scenarios {
+  stdout = """
+    RISKY  2027-04-20  lentils in Creek: needs 52 more days
+      Lingerol, applied to Creek on 2026-06-11 (treatments.csv line 2)
+        the label asks for 12 months and 0 mm (labels.csv line 4)
+          52 days short: the months end on 2027-06-11
+      could sow instead: wheat; Barley
+    RISKY  2027-04-20  canola in House: needs 40 mm more rain and a missing label condition
+      Lingerol, applied to House on 2026-06-11 (treatments.csv line 3)
+        the label asks for 9 months and 100 mm (labels.csv line 2)
+          40 mm short: 60 mm counted, 208 readings missing, 102 days not yet recorded
+      Duramet, applied to House on 2026-08-01 (treatments.csv line 4)
+        labels.csv has no condition for canola on clay, so the wait is unknown
+      no other crop passes here on that date
+
+    2 sowings checked: 2 risky, 0 ok.
+
+    """
+  with_creek_and_house(() => {
+    write_treatments(
+      "2026-06-11,Creek,Lingerol\n2026-06-11,House,Lingerol\n2026-08-01,House,Duramet"
+    )
+    expect advise_on("2027-04-20,Creek,lentils\n2027-04-20,House,canola")
       == CommandResult { exit_code: 1, stdout }
   })
 }

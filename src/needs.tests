@@ -11,7 +11,14 @@ fn farm(labels: List<Condition>, treated: [Str]) -> Farm {
     Treatment { date: day(date), field: "Creek", plots: [plot], product: "Lingerol", line: 2 }
   })
 
-  Farm { land: ground, changes: [], labels, rain: rain_record([("2026-06-10", 30)]), treatments }
+  Farm {
+    crops: ["canola"],
+    land: ground,
+    changes: [],
+    labels,
+    rain: rain_record([("2026-06-10", 30)]),
+    treatments,
+  }
 }
 
 fn canola() -> Sowing {

@@ -100,6 +100,7 @@ pub fn load<E>(text_of: fn(Sheet) -> Text fails E | InputError) -> Records {
   changes = Sheet.changes.rows(text_of(:changes)).map(row => read_change(row, known))
   history = Fields(entries, changes) catch e { fail explain(e) }
   farm = Farm {
+    crops: known.all(:crop).map(name => Crop(name)),
     land: history.land,
     changes,
     labels: Sheet.labels.rows(text_of(:labels)).map(row => read_condition(row, known)),
@@ -144,6 +145,11 @@ fn KnownNames.find(self, kind: Kind, row: Row, name: Str) -> Text {
   @spellings.get((kind, unicode.name_key(name))) else fail row.error(
     "there's no {kind.name} called \"{name}\" in {kind.declared_in.file_name()}"
   )
+}
+
+// Returns the names as they were declared, and in that order.
+fn KnownNames.all(self, kind: Kind) -> List<Text> {
+  @spellings.filter_map((key, name) => if key.0 == kind { name } else { none })
 }
 
 // Reads the one name in the column that's named for its kind.

@@ -1,22 +1,23 @@
 // Words the result for the farmer.
 import ./check { Farm, Risk, Sowing, Treatment, Unmet }
+import ./names { Crop }
 import ./needs { Needs, Verdict, has_later_records }
 import ./rain { Millimeters, UnreadDays }
 import ./uncounted { Uncounted }
 
 pub data Report { text: Text, all_pass: Bool }
 
-pub fn Report.new(farm: Farm, plan: [Sowing]) -> Report {
+pub fn Report.new(farm: Farm, plan: [Sowing], with_advice: Bool) -> Report {
   claim result.all_pass == every sowing in plan { farm.passes(sowing) }
 
   // Each sowing has its entry, in the plan's order, and the totals count those that don't pass.
   claim result.text
-    == plan.flat_map(sowing => entry(farm, sowing).text.bytes)
+    == plan.flat_map(sowing => entry(farm, sowing, with_advice).text.bytes)
       + summary(plan.count(sowing => not farm.passes(sowing)), plan.size)
 
   var text = "", risky_count = 0
   for sowing in plan {
-    checked = entry(farm, sowing)
+    checked = entry(farm, sowing, with_advice)
     if not checked.all_pass { risky_count += 1 }
     text += checked.text
   }
@@ -39,7 +40,7 @@ spec fn is_last_record(farm: Farm, sowing: Sowing) -> Bool {
 }
 
 // The part of the report that's about one sowing.
-fn entry(farm: Farm, sowing: Sowing) -> Report {
+fn entry(farm: Farm, sowing: Sowing, with_advice: Bool) -> Report {
   spec ok_line = "ok     {sowing.date}  {sowing.crop} in {sowing.field}\n"
   claim result.all_pass == farm.passes(sowing)
   claim if farm.passes(sowing) {
@@ -73,6 +74,7 @@ fn entry(farm: Farm, sowing: Sowing) -> Report {
 
   var text = "RISKY  {heading}: needs {describe_needs(verdict.needs)}\n"
   text += describe_risks(farm, sowing, verdict.risks)
+  if with_advice { text += describe_crops(farm.passing_crops(sowing)) }
   if verdict.must_recheck { text += recheck_warning }
   Report { text, all_pass: false }
 }
@@ -111,6 +113,11 @@ fn describe_risks(farm: Farm, sowing: Sowing, risks: [Risk]) -> Text {
   }
 
   text
+}
+
+fn describe_crops(crops: [Crop]) -> Text {
+  if crops.is_empty() { return "  no other crop passes here on that date\n" }
+  "  could sow instead: {crops.map(crop => Text(crop)).join("; ")}\n"
 }
 
 // Puts "and" between two phrases, unless one is empty.

@@ -171,7 +171,13 @@ fn expected_uncounted(world: World, planned: Planned) -> List<Text> {
   lines
 }
 
-fn expected_sowing(world: World, planned: Planned) -> List<Text> {
+fn expected_crops(world: World, planned: Planned) -> Text {
+  crops = CropName.all.filter(crop => world.culprits(planned.field, crop, planned.date).is_empty())
+  if crops.is_empty() { return "  no other crop passes here on that date" }
+  "  could sow instead: {crops.map(crop => crop.name).join("; ")}"
+}
+
+fn expected_sowing(world: World, planned: Planned, with_advice: Bool) -> List<Text> {
   culprits = world.culprits(planned.field, planned.crop, planned.date)
   heading = "{planned.date}  {planned.crop.name} in {planned.field.name}"
   if culprits.is_empty() {
@@ -190,6 +196,7 @@ fn expected_sowing(world: World, planned: Planned) -> List<Text> {
 
   var lines: List<Text> = ["RISKY  {heading}: needs {wanted.join(" and ")}"]
   for culprit in culprits { lines += expected_culprit(world, planned.crop, culprit) }
+  if with_advice { lines.push(expected_crops(world, planned)) }
   if world.is_touched_after(planned.field, planned.date) {
     lines.push("  this ground has a later treatment or change, so check again with the new date")
   }
@@ -197,26 +204,33 @@ fn expected_sowing(world: World, planned: Planned) -> List<Text> {
   lines
 }
 
-fn expected_report(world: World, plan: [Planned]) -> Report {
+fn expected_report(world: World, plan: [Planned], with_advice: Bool = false) -> Report {
   if plan.is_empty() {
     return Report { text: "The plan has no sowings.\n", all_pass: true }
   }
 
-  lines = plan.flat_map(planned => expected_sowing(world, planned))
+  lines = plan.flat_map(planned => expected_sowing(world, planned, with_advice))
   risky = lines.count(line => line.starts_with("RISKY"))
   totals = "{plan.size.with_noun("sowing")} checked: {risky} risky, {plan.size - risky} ok."
   Report { text: "{lines.join("\n")}\n\n{totals}\n", all_pass: risky == 0 }
 }
 
-fn real_report(world: World, plan: [Planned]) -> Report {
+fn real_report(world: World, plan: [Planned], with_advice: Bool = false) -> Report {
   loaded = records.load(each => as_csv(each, world, plan))
-  Report(loaded.farm, loaded.plan)
+  Report(loaded.farm, loaded.plan, with_advice)
 }
 
 test "the report agrees with a model that follows each piece of ground" (seed: u64) {
   var rng = random.new(seed)
   (world, plan) = random_farm(edit rng)
   expect real_report(world, plan) == expected_report(world, plan)
+}
+
+test "so does the report with advice" (seed: u64) {
+  var rng = random.new(seed)
+  (world, plan) = random_farm(edit rng)
+  expect real_report(world, plan, with_advice: true)
+    == expected_report(world, plan, with_advice: true)
 }
 
 // Without this, a change to the generator could leave the comparison above with little to compare.
