@@ -84,6 +84,11 @@ proof fn counted_rain_is_a_difference(
   }
 }
 
+// How many readings are dated before the day with this number.
+pub fn RainRecord.readings_before(self, day: Int) -> Int {
+  @readings.partition_point(reading => reading.date.day_number() < day)
+}
+
 // The days of a wait that have no reading: the gaps in the record, and those after its end.
 pub data UnreadDays { missing: Int, after_record: Int }
 
