@@ -89,6 +89,21 @@ pub fn RainRecord.readings_before(self, day: Int) -> Int {
   @readings.partition_point(reading => reading.date.day_number() < day)
 }
 
+// All the rain from the day with this number on.
+pub fn RainRecord.rain_from(self, from: Int) -> Millimeters {
+  @totals[@readings.size] - @totals[@readings_before(from)]
+}
+
+// The number of the first day that has this much rain behind it, counting from the day `from`.
+pub fn RainRecord.first_day_with(self, amount: Millimeters, from: Int) -> Int? {
+  require amount > 0
+
+  start = @readings_before(from)
+  end = @totals.partition_point(total => total - @totals[start] < amount)
+  if end == @totals.size { return none }
+  @readings[end - 1].date.day_number() + 1
+}
+
 // The days of a wait that have no reading: the gaps in the record, and those after its end.
 pub data UnreadDays { missing: Int, after_record: Int }
 
