@@ -13,7 +13,7 @@ import ./report { Report }
 data Options {
   // has names.csv, fields.csv, changes.csv, labels.csv, treatments.csv, rain.csv and plan.csv
   folder: cli.File,
-  advice: Bool,  // say what else could be sown
+  advice: Bool,  // say when past years' rain would end each wait, and what else could be sown
 }
 
 Options is cli.Cli { folder as "FOLDER" }

@@ -88,8 +88,10 @@ fn World.labels_for(self, product: ProductName, crop: CropName, soil: SoilName) 
   for_crop.filter(at => @labels[at].soils.is_empty() or @labels[at].soils.has(soil))
 }
 
+fn World.read_days(self) -> List<Date> { @rain.filter_map((date, amount) => amount.map(_ => date)) }
+
 fn World.gauge(self, sprayed: Date, sown: Date) -> Gauge {
-  last_read = @rain.filter_map((date, amount) => amount.map(_ => date)).max()
+  last_read = @read_days().max()
   var gauge = Gauge {}
   for today in sprayed.through(sown) {
     if today == sprayed or today == sown { continue }
@@ -162,4 +164,64 @@ pub fn World.aftermath(self, field: FieldName, sown: Date) -> (List<Int>, Int?) 
   }
 
   (sprayed.sorted(), none)
+}
+
+fn next_day(date: Date) -> Date { date.plus_days(1) else panic("it's long before 9999") }
+
+pub fn World.first_unrecorded(self) -> Date? { @read_days().max().map(next_day) }
+
+pub data PastYear { start: Date, missing: Int }
+
+// Lives from the first reading to the last, and begins a year whenever the day comes round.
+pub fn World.past_years(self) -> List<PastYear> {
+  unrecorded = @first_unrecorded() else return []
+  first_read = @read_days().min() else return []
+  var years = List<(Date, List<Bool>)>()
+  for today in first_read.through(unrecorded) {
+    if today == unrecorded { break }
+    anniversary =
+      Date.of(today.year, unrecorded.month, unrecorded.day) else Date.of(today.year, 2, 28)
+    if anniversary == today { years.push((today, [])) }
+    if not years.is_empty() {
+      years[years.size - 1].1.push(@rain.get(today) is some(some(_)))
+    }
+  }
+
+  years
+    .filter(year => year.1.has(true))
+    .map(year => PastYear { start: year.0, missing: year.1.count(is_read => not is_read) })
+}
+
+// One label that a sowing has to meet after one spray, and the rain that it still asks for.
+data Duty { sprayed: Date, months_end: Date, rain: Int }
+
+// Lives on past the last reading, with the gauge showing again what it did from `start` on. Returns
+// the first day from `sown` on that meets every label of the sowing.
+pub fn World.end_of_wait(self, field: FieldName, crop: CropName, sown: Date, start: Date) -> Date? {
+  var duties = List<Duty>()
+  for piece in @pieces_in(field, sown) {
+    for index in piece.sprays {
+      spray = @sprays[index]
+      for at in piece.soils.keys().flat_map(soil => @labels_for(spray.product, crop, soil)) {
+        months_end = months_later(spray.date, @labels[at].months)
+        _ = duties.push_unique(Duty { sprayed: spray.date, months_end, rain: @labels[at].rain })
+      }
+    }
+  }
+
+  unrecorded = @first_unrecorded() else panic("a past year has a reading")
+  var today = min(@first_day, unrecorded), replayed = start
+  loop {
+    has_rain = duties.all(duty => duty.rain <= 0)
+    if has_rain and today >= sown and duties.all(duty => today >= duty.months_end) { return today }
+    if not has_rain and replayed >= unrecorded { return none }
+    if @rain.get(if today < unrecorded { today } else { replayed }) is some(some(amount)) {
+      for edit duty in duties {
+        if today > duty.sprayed { duty.rain -= amount }
+      }
+    }
+
+    if today >= unrecorded { replayed = next_day(replayed) }
+    today = next_day(today)
+  }
 }

@@ -2,7 +2,9 @@
 import ./check { Farm, Risk, Sowing, Treatment, Unmet }
 import ./names { Crop }
 import ./needs { Needs, Verdict, has_later_records }
-import ./rain { Millimeters, UnreadDays }
+import ./outlook { Prospect, prospects }
+import ./past { PastYears }
+import ./rain { Millimeters, RainRecord, UnreadDays }
 import ./uncounted { Uncounted }
 
 pub data Report { text: Text, all_pass: Bool }
@@ -11,23 +13,47 @@ pub fn Report.new(farm: Farm, plan: [Sowing], with_advice: Bool) -> Report {
   claim result.all_pass == every sowing in plan { farm.passes(sowing) }
 
   // Each sowing has its entry, in the plan's order, and the totals count those that don't pass.
+  spec years = past_to_try(farm, with_advice)
   claim result.text
-    == plan.flat_map(sowing => entry(farm, sowing, with_advice).text.bytes)
+    == plan.flat_map(sowing => entry(farm, sowing, years).text.bytes)
       + summary(plan.count(sowing => not farm.passes(sowing)), plan.size)
+      + if years is some(used) and plan.any(sowing => entry(farm, sowing, years).is_due_outlook) {
+        describe_past(farm.rain, used)
+      } else {
+        ""
+      }
 
-  var text = "", risky_count = 0
+  past = past_to_try(farm, with_advice)
+  var text = "", risky_count = 0, is_outlook_due = false
   for sowing in plan {
-    checked = entry(farm, sowing, with_advice)
-    if not checked.all_pass { risky_count += 1 }
+    checked = entry(farm, sowing, past)
+    if not checked.passes { risky_count += 1 }
+    if checked.is_due_outlook { is_outlook_due = true }
     text += checked.text
   }
 
-  Report { text: text + summary(risky_count, plan.size), all_pass: risky_count == 0 }
+  text += summary(risky_count, plan.size)
+  if is_outlook_due and past is some(tried) { text += describe_past(farm.rain, tried) }
+  Report { text, all_pass: risky_count == 0 }
+}
+
+fn past_to_try(farm: Farm, with_advice: Bool) -> PastYears? {
+  if with_advice { PastYears(farm.rain) } else { none }
 }
 
 fn summary(risky_count: Int, total: Int) -> Text {
   if total == 0 { return "The plan has no sowings.\n" }
   "\n{total.with_noun("sowing")} checked: {risky_count.with_commas()} risky, {(total - risky_count).with_commas()} ok.\n"
+}
+
+fn describe_past(record: RainRecord, past: PastYears) -> Text {
+  if past.starts.is_empty() { return "No outlook: rain.csv covers less than a year.\n" }
+  last_read = record.readings[record.readings.size - 1].date
+  first_filled = last_read.plus_days(1).map(date => "{date}") else "10000-01-01"
+  var text = "The outlook fills the days from {first_filled}"
+  text += " with the rain of {past.starts.size.with_noun("past year")}"
+  if past.missing > 0 { text += ", {past.missing.with_noun("reading")} missing" }
+  text + ".\n"
 }
 
 const recheck_warning =
@@ -40,9 +66,12 @@ spec fn is_last_record(farm: Farm, sowing: Sowing) -> Bool {
 }
 
 // The part of the report that's about one sowing.
-fn entry(farm: Farm, sowing: Sowing, with_advice: Bool) -> Report {
+data Entry { text: Text, passes: Bool, is_due_outlook: Bool }
+
+// `past` is none unless advice was asked for.
+fn entry(farm: Farm, sowing: Sowing, past: PastYears?) -> Entry {
   spec ok_line = "ok     {sowing.date}  {sowing.crop} in {sowing.field}\n"
-  claim result.all_pass == farm.passes(sowing)
+  claim result.passes == farm.passes(sowing)
   claim if farm.passes(sowing) {
     any found: Uncounted {
       found.is_exact(farm, sowing) and result.text == ok_line + describe_uncounted(sowing, found)
@@ -69,14 +98,26 @@ fn entry(farm: Farm, sowing: Sowing, with_advice: Bool) -> Report {
   heading = "{sowing.date}  {sowing.crop} in {sowing.field}"
   if verdict.risks.is_empty() {
     left_out = describe_uncounted(sowing, Uncounted(farm, sowing))
-    return Report { text: "ok     {heading}\n" + left_out, all_pass: true }
+    return Entry { text: "ok     {heading}\n" + left_out, passes: true, is_due_outlook: false }
   }
 
   var text = "RISKY  {heading}: needs {describe_needs(verdict.needs)}\n"
   text += describe_risks(farm, sowing, verdict.risks)
-  if with_advice { text += describe_crops(farm.passing_crops(sowing)) }
+  if past is some(years) { text += advice(farm, sowing, verdict, years) }
   if verdict.must_recheck { text += recheck_warning }
-  Report { text, all_pass: false }
+  Entry { text, passes: false, is_due_outlook: is_due_outlook(verdict.needs) }
+}
+
+// While a label condition is missing, no rain would make the sowing pass.
+fn is_due_outlook(needs: Needs) -> Bool { needs.rain_left > 0 and not needs.lacks_label }
+
+fn advice(farm: Farm, sowing: Sowing, verdict: Verdict, past: PastYears) -> Text {
+  var text = ""
+  if is_due_outlook(verdict.needs) {
+    text += describe_outlook(prospects(farm, sowing, verdict.risks, past.starts), past.starts.size)
+  }
+
+  text + describe_crops(farm.passing_crops(sowing))
 }
 
 fn describe_uncounted(sowing: Sowing, found: Uncounted) -> Text {
@@ -110,6 +151,16 @@ fn describe_risks(farm: Farm, sowing: Sowing, risks: [Risk]) -> Text {
     for soil in risk.unlabeled.sorted() {
       text += "    labels.csv has no condition for {sowing.crop} on {soil}, so the wait is unknown\n"
     }
+  }
+
+  text
+}
+
+fn describe_outlook(lines: [Prospect], year_count: Int) -> Text {
+  var text = ""
+  for line in lines {
+    text += "  outlook: the wait would be over by {line.date}"
+    text += " in {line.years.with_commas()} of {year_count.with_noun("past year")}\n"
   }
 
   text

@@ -88,6 +88,27 @@ fn random_farm(edit rng: Rng) -> (World, List<Planned>) {
   (world, plan)
 }
 
+// A farm with years of earlier readings, whose record may end before some of its events.
+fn random_farm_with_past(edit rng: Rng) -> (World, List<Planned>) {
+  (drawn, plan) = random_farm(edit rng)
+  var world = drawn
+  for product in ProductName.all {
+    if rng.below(4) == 0 { continue }
+    world.labels.push(Label { ..random_label(edit rng), product, crops: [], soils: [] })
+  }
+
+  last_read = pick(edit rng, [day("2027-12-20"), day("2028-02-28")] + plan.map(each => each.date))
+  world.rain.retain((date, _) => date < last_read)
+  var date = last_read
+  for _ in 0..rng.below(50) {
+    world.rain[date] = if rng.below(8) == 0 { none } else { pick(edit rng, daily_amounts) }
+    date = date.plus_days(-pick(edit rng, [1, 1, 2, 29, 30, 31, 60, 120, 364, 365]))
+      else panic("it's after 1900")
+  }
+
+  (world, plan)
+}
+
 fn as_csv(sheet: Sheet, world: World, plan: [Planned]) -> Text {
   rows: List<Text> = match sheet {
     :names => ["soil,sand;clay;loam", "crop,canola;lentils;oats", "product,x;y"]
@@ -171,6 +192,44 @@ fn expected_uncounted(world: World, planned: Planned) -> List<Text> {
   lines
 }
 
+fn is_due(world: World, planned: Planned) -> Bool {
+  culprits = world.culprits(planned.field, planned.crop, planned.date)
+  culprits.any(culprit => culprit.shortfalls.any(short => short.rain > 0))
+    and culprits.all(culprit => culprit.unlabeled.is_empty())
+}
+
+fn expected_outlook(world: World, planned: Planned) -> List<Text> {
+  years = world.past_years()
+  if years.is_empty() or not is_due(world, planned) { return [] }
+  ends = years.filter_map(
+    year => world.end_of_wait(planned.field, planned.crop, planned.date, year.start)
+  )
+  var lines = List<Text>(), shares_reached = 0
+  for date in planned.date.through(ends.max() else planned.date) {
+    over = ends.count(end => end <= date)
+    shares = [2 * over >= years.size, 10 * over >= 9 * years.size, over == years.size].count(
+      is_reached => is_reached
+    )
+    if date == planned.date or shares > shares_reached {
+      share = "{over} of {years.size.with_noun("past year")}"
+      lines.push("  outlook: the wait would be over by {date} in {share}")
+    }
+
+    shares_reached = shares
+  }
+
+  lines
+}
+
+fn expected_last_line(world: World) -> Text {
+  years = world.past_years()
+  if years.is_empty() { return "No outlook: rain.csv covers less than a year.\n" }
+  from = world.first_unrecorded() else panic("a past year has a reading")
+  missing = years.sum(year => year.missing)
+  gaps = if missing == 0 { "" } else { ", {missing.with_noun("reading")} missing" }
+  "The outlook fills the days from {from} with the rain of {years.size.with_noun("past year")}{gaps}.\n"
+}
+
 fn expected_crops(world: World, planned: Planned) -> Text {
   crops = CropName.all.filter(crop => world.culprits(planned.field, crop, planned.date).is_empty())
   if crops.is_empty() { return "  no other crop passes here on that date" }
@@ -196,7 +255,10 @@ fn expected_sowing(world: World, planned: Planned, with_advice: Bool) -> List<Te
 
   var lines: List<Text> = ["RISKY  {heading}: needs {wanted.join(" and ")}"]
   for culprit in culprits { lines += expected_culprit(world, planned.crop, culprit) }
-  if with_advice { lines.push(expected_crops(world, planned)) }
+  if with_advice {
+    lines += expected_outlook(world, planned) + [expected_crops(world, planned)]
+  }
+
   if world.is_touched_after(planned.field, planned.date) {
     lines.push("  this ground has a later treatment or change, so check again with the new date")
   }
@@ -212,7 +274,12 @@ fn expected_report(world: World, plan: [Planned], with_advice: Bool = false) -> 
   lines = plan.flat_map(planned => expected_sowing(world, planned, with_advice))
   risky = lines.count(line => line.starts_with("RISKY"))
   totals = "{plan.size.with_noun("sowing")} checked: {risky} risky, {plan.size - risky} ok."
-  Report { text: "{lines.join("\n")}\n\n{totals}\n", all_pass: risky == 0 }
+  var text = "{lines.join("\n")}\n\n{totals}\n"
+  if with_advice and plan.any(planned => is_due(world, planned)) {
+    text += expected_last_line(world)
+  }
+
+  Report { text, all_pass: risky == 0 }
 }
 
 fn real_report(world: World, plan: [Planned], with_advice: Bool = false) -> Report {
@@ -228,9 +295,24 @@ test "the report agrees with a model that follows each piece of ground" (seed: u
 
 test "so does the report with advice" (seed: u64) {
   var rng = random.new(seed)
-  (world, plan) = random_farm(edit rng)
+  (world, plan) = random_farm_with_past(edit rng)
   expect real_report(world, plan, with_advice: true)
     == expected_report(world, plan, with_advice: true)
+}
+
+test "advice only adds lines" (seed: u64) {
+  var rng = random.new(seed)
+  (world, plan) = random_farm_with_past(edit rng)
+  advised = real_report(world, plan, with_advice: true)
+  added = [
+    "  outlook: ",
+    "  could sow instead: ",
+    "  no other crop ",
+    "The outlook ",
+    "No outlook: ",
+  ]
+  kept = advised.text.lines().filter(line => not added.any(start => line.starts_with(start)))
+  expect real_report(world, plan) == Report { ..advised, text: kept.join("\n") + "\n" }
 }
 
 // Without this, a change to the generator could leave the comparison above with little to compare.
@@ -257,4 +339,19 @@ test "the generated farms reach every kind of cell, and every line that a near d
   in_sheets = [",\n", ".254\n", "canola;", "loam;", ",other,", ",any,"]
   for wanted in in_reports { expect seen.contains(wanted) }
   for wanted in in_sheets { expect seen.contains(wanted) }
+}
+
+test "the generated farms with a past reach every kind of advice" {
+  var rng = random.new(1), seen = "", outlook_sizes = Set<Int>()
+  for _ in 0..200 {
+    (world, plan) = random_farm_with_past(edit rng)
+    checked = real_report(world, plan, with_advice: true)
+    expect checked == expected_report(world, plan, with_advice: true)
+    seen += checked.text
+    outlook_sizes.extend(checked.text.split_text("RISKY").map(part => part.count("  outlook: ")))
+  }
+
+  expect outlook_sizes == Set.of([0, 1, 2, 3, 4])
+  kinds = ["in 0 of", "1 past year,", "from 2028-02-29", "No outlook", "; oats\n", "no other crop"]
+  for wanted in kinds { expect seen.contains(wanted) }
 }
