@@ -188,15 +188,36 @@ pub fn Farm.risks(self, sowing: Sowing) -> List<Risk> {
   @treatments.filter_map(treatment => @risk(sowing, patches, treatment))
 }
 
+// Which of these crops a treatment allows on all of these soils. Its label's rows are found and
+// judged once, since doing so for each crop would take minutes on a large farm.
+fn Farm.allowed_crops(
+  self,
+  take crops: List<Crop>,
+  treatment: Treatment,
+  soils: [Soil],
+  sown: Date,
+) -> List<Crop> {
+  product = treatment.product
+  rows = @labels.filter(row => row.product == product)
+  unmet = rows.filter(row => not row.wait(@rain, treatment.date, sown).is_over())
+  crops.retain(crop => soils.all(soil => {
+    rows.any(row => row.applies(rows, product, crop, soil))
+      and not unmet.any(row => row.applies(rows, product, crop, soil))
+  }))
+
+  crops
+}
+
 // The crops that would pass in the sowing's field, on its date.
 pub fn Farm.passing_crops(self, sowing: Sowing) -> List<Crop> {
   patches = @land.patches(sowing.plot)
-  on_ground =
-    @treatments.filter(treatment => not @exposed_soils(sowing, patches, treatment).is_empty())
-  @crops.filter(crop => {
-    instead = Sowing { ..sowing, crop }
-    on_ground.all(treatment => @risk(instead, patches, treatment) is none)
-  })
+  var crops = copy @crops
+  for treatment in @treatments {
+    soils = @exposed_soils(sowing, patches, treatment)
+    if not soils.is_empty() { crops = @allowed_crops(crops, treatment, soils, sowing.date) }
+  }
+
+  crops
 }
 
 // Joining or splitting fields never clears a sowing that a treatment would have stopped on a part.

@@ -15,11 +15,11 @@ fn rain_date(record: RainRecord, year: Date, treated: Date, needed: Millimeters)
   require needed > 0
 
   from = treated.day_number() + 1
-  day = if record.first_day_with(needed, from) is some(real) {
-    real
+  rest = needed - record.rain_from(from)
+  day = if rest <= 0 {
+    try record.first_day_with(needed, from)
   } else {
     // The real readings fall short, so laid rain has to make up the rest.
-    rest = needed - record.rain_from(from)
     moved = shift(record, year)
     moved + try record.first_day_with(rest, max(from - moved, year.day_number()))
   }

@@ -46,6 +46,34 @@ test "$(tail -n 1 out)" = '500 sowings checked: 250 risky, 250 ok.'
 # The last treatment was on 1 July 2026, and 167 mm fell after it.
 test "$(grep -c '^RISKY .* canola in A[0-9]*: needs 61 more days and 33 mm more rain$' out)" = 250
 
+# Advice for 500 risky sowings, with 44 crops and 520 label rows. It should take several seconds.
+mkdir advice
+cp ./*.csv advice
+sed 's/lentils$/canola/' plan.csv > advice/plan.csv
+sed 's/,12,200$/,12,400/' labels.csv > advice/labels.csv
+awk 'BEGIN {
+  for (crop = 1; crop <= 40; crop++) print "crop,C" crop >> "advice/names.csv"
+  for (product = 0; product < 40; product++)
+    for (crop = 1; crop <= 10; crop++)
+      printf "P%d,C%d;C%d,any,%d,0\n", product, crop, crop + 10, crop + 8 >> "advice/labels.csv"
+}'
+
+code=0
+timeout 50 "$PROGRAM" --advice advice > out || code=$?
+test "$code" = 1 || { echo "advice: exit code $code, where 124 means too slow"; exit 1; }
+test "$(tail -n 1 out)" = \
+  'The outlook fills the days from 2026-12-29 with the rain of 99 past years, 2,896 readings missing.'
+
+# The other 233 mm would have fallen by 9 September, or a day later in each of the 25 leap years.
+test "$(grep -c '^  outlook: ' out)" = 1500
+for share in '2027-05-01 in 0' '2027-09-10 in 74' '2027-09-11 in 99'; do
+  test "$(grep -c "^  outlook: the wait would be over by $share of 99 past years$" out)" = 500
+done
+
+# Ten months have passed, which is enough for C2 but not for C3.
+crops="lentils; oats; wheat; C1; C2; C11; C12$(printf '; C%d' $(seq 21 40))"
+test "$(grep -c "^  could sow instead: $crops$" out)" = 500
+
 # With no changes, and a plan that's older than every treatment, each one is shown as not counted.
 echo date,from,to > changes.csv
 grep -v '^J' fields.csv > edited && mv edited fields.csv
