@@ -1,4 +1,6 @@
 // Decides whether a sowing passes, from the treatments on its ground.
+part proofs/check
+
 import time { Date }
 import ./fields { Change }
 import ./labels { Condition, Wait, is_applicable, is_met }
@@ -188,33 +190,82 @@ pub fn Farm.risks(self, sowing: Sowing) -> List<Risk> {
   @treatments.filter_map(treatment => @risk(sowing, patches, treatment))
 }
 
-// Which of these crops a treatment allows on all of these soils. Its label's rows are found and
-// judged once, since doing so for each crop would take minutes on a large farm.
+// Which of these crops a treatment allows, where `soils` are those that it exposes the sowing to.
+// Its label's rows are found and judged once, since doing so for each crop is slow on a large farm.
 fn Farm.allowed_crops(
   self,
   take crops: List<Crop>,
+  sowing: Sowing,
   treatment: Treatment,
   soils: [Soil],
-  sown: Date,
 ) -> List<Crop> {
+  proved require every soil: Soil { soils.has(soil) == @exposes(sowing, treatment, soil) }
+  claim result == (old crops).filter(crop => @is_clear_of(Sowing { ..sowing, crop }, treatment))
+
   product = treatment.product
   rows = @labels.filter(row => row.product == product)
-  unmet = rows.filter(row => not row.wait(@rain, treatment.date, sown).is_over())
-  crops.retain(crop => soils.all(soil => {
-    rows.any(row => row.applies(rows, product, crop, soil))
-      and not unmet.any(row => row.applies(rows, product, crop, soil))
-  }))
+  unmet = rows.filter(row => not row.wait(@rain, treatment.date, sowing.date).is_over())
+  prove every row: Condition {
+    rows.has(row) == (@labels.has(row) and row.product == product)
+  }
 
+  prove every row: Condition {
+    unmet.has(row)
+      == (rows.has(row) and not is_met(row, @rain.readings, treatment.date, sowing.date))
+  }
+
+  prove every crop in crops {
+    every soil in soils {
+      is_allowed(rows, unmet, product, crop, soil)
+        == @allows(Sowing { ..sowing, crop }, treatment, soil)
+    }
+  } by {
+    other_labels_are_ignored(@labels, rows, product, crop, soil)
+  }
+
+  prove every crop in crops {
+    soils.all(soil => is_allowed(rows, unmet, product, crop, soil))
+      == @is_clear_of(Sowing { ..sowing, crop }, treatment)
+  }
+
+  crops.retain(crop => soils.all(soil => is_allowed(rows, unmet, product, crop, soil)))
   crops
+}
+
+// `rows` is the product's label, and `unmet` has those of its rows whose wait isn't over.
+fn is_allowed(
+  rows: [Condition],
+  unmet: [Condition],
+  product: Product,
+  crop: Crop,
+  soil: Soil,
+) -> Bool {
+  rows.any(row => row.applies(rows, product, crop, soil))
+    and not unmet.any(row => row.applies(rows, product, crop, soil))
+}
+
+// Whether none of the first `count` treatments stops the sowing.
+spec fn Farm.is_clear_of_first(self, count: Int, sowing: Sowing) -> Bool {
+  every at, treatment in @treatments { at >= count or @is_clear_of(sowing, treatment) }
 }
 
 // The crops that would pass in the sowing's field, on its date.
 pub fn Farm.passing_crops(self, sowing: Sowing) -> List<Crop> {
+  claim result == @crops.filter(crop => @passes(Sowing { ..sowing, crop }))
+
   patches = @land.patches(sowing.plot)
   var crops = copy @crops
-  for treatment in @treatments {
+  for at, treatment in @treatments {
+    invariant crops == @crops.filter(crop => @is_clear_of_first(at, Sowing { ..sowing, crop }))
+
+    proof filter_twice(
+      @crops,
+      crop => @is_clear_of_first(at, Sowing { ..sowing, crop }),
+      crop => @is_clear_of(Sowing { ..sowing, crop }, treatment),
+      crop => @is_clear_of_first(at + 1, Sowing { ..sowing, crop }),
+    )
     soils = @exposed_soils(sowing, patches, treatment)
-    if not soils.is_empty() { crops = @allowed_crops(crops, treatment, soils, sowing.date) }
+    if not soils.is_empty() { crops = @allowed_crops(crops, sowing, treatment, soils) }
   }
 
   crops

@@ -17,23 +17,22 @@ pub fn Report.new(farm: Farm, plan: [Sowing], with_advice: Bool) -> Report {
   claim result.text
     == plan.flat_map(sowing => entry(farm, sowing, years).text.bytes)
       + summary(plan.count(sowing => not farm.passes(sowing)), plan.size)
-      + if years is some(used) and plan.any(sowing => entry(farm, sowing, years).is_due_outlook) {
-        describe_past(farm.rain, used)
-      } else {
-        ""
-      }
+      + last_line(farm.rain, years, plan.any(sowing => entry(farm, sowing, years).is_due_outlook))
 
   past = past_to_try(farm, with_advice)
   var text = "", risky_count = 0, is_outlook_due = false
-  for sowing in plan {
+  for at, sowing in plan {
+    invariant text == plan[..at].flat_map(done => entry(farm, done, past).text.bytes)
+    invariant risky_count == plan[..at].count(done => not farm.passes(done))
+    invariant is_outlook_due == plan[..at].any(done => entry(farm, done, past).is_due_outlook)
+
     checked = entry(farm, sowing, past)
     if not checked.passes { risky_count += 1 }
     if checked.is_due_outlook { is_outlook_due = true }
     text += checked.text
   }
 
-  text += summary(risky_count, plan.size)
-  if is_outlook_due and past is some(tried) { text += describe_past(farm.rain, tried) }
+  text += summary(risky_count, plan.size) + last_line(farm.rain, past, is_outlook_due)
   Report { text, all_pass: risky_count == 0 }
 }
 
@@ -44,6 +43,12 @@ fn past_to_try(farm: Farm, with_advice: Bool) -> PastYears? {
 fn summary(risky_count: Int, total: Int) -> Text {
   if total == 0 { return "The plan has no sowings.\n" }
   "\n{total.with_noun("sowing")} checked: {risky_count.with_commas()} risky, {(total - risky_count).with_commas()} ok.\n"
+}
+
+fn last_line(record: RainRecord, past: PastYears?, is_outlook_due: Bool) -> Text {
+  claim if past is none or not is_outlook_due { result.is_empty() }
+
+  if is_outlook_due and past is some(years) { describe_past(record, years) } else { "" }
 }
 
 fn describe_past(record: RainRecord, past: PastYears) -> Text {
