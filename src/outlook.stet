@@ -1,7 +1,45 @@
 // Works out when a sowing's wait would be over, if a past year's rain came again.
+part proofs/outlook
+
 import time { Date, DayNumber }
 import ./check { Farm, Risk, Sowing, Unmet }
-import ./rain { Millimeters, RainRecord }
+import ./labels { Condition, have_months_passed, is_met }
+import ./needs { unmet_conditions_are_listed }
+import ./rain { Millimeters, RainRecord, Reading, counted_rain, rain_within }
+
+// The rain that counts toward a wait from the unrecorded days, when the record is laid over them
+// from the day `year` on. That day falls on the one after the last reading.
+spec fn laid_rain(readings: [Reading], year: Date, treated: Date, sown: Date) -> Int {
+  last = readings.last() else return 0
+  readings.sum(reading => {
+    laid_on = last.date.day_number() + 1 + time.days_between(year, reading.date)
+    counts = reading.date >= year and treated.day_number() < laid_on < sown.day_number()
+    if counts { reading.rain.units } else { 0 }
+  })
+}
+
+spec fn would_be_met(
+  condition: Condition,
+  readings: [Reading],
+  year: Date,
+  treated: Date,
+  day: Date,
+) -> Bool {
+  have_months_passed(condition.months, treated, day)
+    and counted_rain(readings, treated, day) + laid_rain(readings, year, treated, day)
+      >= condition.rain.units
+}
+
+// Whether this day would meet every condition that applies to the planned sowing, in that year.
+spec fn would_be_over(farm: Farm, sowing: Sowing, year: Date, day: Date) -> Bool {
+  every treatment in farm.treatments {
+    every condition in farm.labels {
+      if farm.must_meet(sowing, treatment, condition) {
+        would_be_met(condition, farm.rain.readings, year, treatment.date, day)
+      }
+    }
+  }
+}
 
 // How many days later each reading falls, when the record is laid from `year` over the days that
 // aren't recorded yet.
@@ -13,10 +51,31 @@ fn shift(record: RainRecord, year: Date) -> Int {
 // The first date on which a treatment has had the rain that it needs, in the year with this start.
 fn rain_date(record: RainRecord, year: Date, treated: Date, needed: Millimeters) -> Date? {
   require needed > 0
+  claim every day: Date {
+    (counted_rain(record.readings, treated, day) + laid_rain(record.readings, year, treated, day)
+        >= needed.units)
+      == (result is some(date) and day >= date)
+  }
 
   from = treated.day_number() + 1
+  spec moved_by = shift(record, year)
+  spec laid_from = max(from - moved_by, year.day_number())
+  prove every day: Date {
+    counted_rain(record.readings, treated, day)
+        == rain_within(record.readings, from, day.day_number())
+      and laid_rain(record.readings, year, treated, day)
+        == rain_within(record.readings, laid_from, day.day_number() - moved_by)
+      and laid_rain(record.readings, year, treated, day) >= 0
+      and (laid_rain(record.readings, year, treated, day) == 0
+        or every reading in record.readings { reading.date.day_number() < day.day_number() })
+  } by {
+    real_rain_by_number(record.readings, treated, day)
+    laid_rain_by_number(record, year, treated, day)
+    laid_rain_follows_the_record(record, year, treated, day)
+  }
+
   rest = needed - record.rain_from(from)
-  day = if rest <= 0 {
+  number = if rest <= 0 {
     try record.first_day_with(needed, from)
   } else {
     // The real readings fall short, so laid rain has to make up the rest.
@@ -24,11 +83,18 @@ fn rain_date(record: RainRecord, year: Date, treated: Date, needed: Millimeters)
     moved + try record.first_day_with(rest, max(from - moved, year.day_number()))
   }
 
-  Date.from_day_number(try DayNumber.of(day))
+  Date.from_day_number(try DayNumber.of(number))
 }
 
 // The first date, from the planned one on, that meets both the months and the rain of a condition.
 fn met_date(record: RainRecord, year: Date, treated: Date, sown: Date, unmet: Unmet) -> Date? {
+  proved require unmet.wait.is_exact(unmet.condition, record.readings, treated, sown)
+  claim every day: Date {
+    (day >= sown and would_be_met(unmet.condition, record.readings, year, treated, day))
+      == (result is some(date) and day >= date)
+  }
+
+  proof met_stays_met(unmet.condition, record.readings, year, treated, sown)
   served = match unmet.wait.time_left {
     :served => sown
     :days(_, ends) => ends
@@ -42,9 +108,45 @@ fn met_date(record: RainRecord, year: Date, treated: Date, sown: Date, unmet: Un
 // The date on which the wait is over in the year with this start, or none if that never comes.
 // Conditions that the planned date meets stay met, so only those in `risks` can put it off.
 fn end_of_wait(farm: Farm, sowing: Sowing, risks: [Risk], year: Date) -> Date? {
+  proved require farm.has_risks(sowing, risks)
+  claim every day: Date {
+    (day >= sowing.date and would_be_over(farm, sowing, year, day))
+      == (result is some(date) and day >= date)
+  }
+
+  prove every day: Date {
+    if day >= sowing.date {
+      would_be_over(farm, sowing, year, day) == every risk in risks {
+        would_meet_all(farm.rain.readings, year, risk.treatment.date, risk.unmet, day)
+      }
+    }
+  } by {
+    only_risks_put_it_off(farm, sowing, risks, year, day)
+  }
+
   var end = sowing.date
-  for risk in risks {
-    for unmet in risk.unmet {
+  for at, risk in risks {
+    invariant every day: Date {
+      (day >= end)
+        == (day >= sowing.date and every done in risks[..at] {
+          would_meet_all(farm.rain.readings, year, done.treatment.date, done.unmet, day)
+        })
+    }
+
+    spec before = end
+    for row, unmet in risk.unmet {
+      invariant every day: Date {
+        (day >= end)
+          == (day >= before
+            and would_meet_all(
+              farm.rain.readings,
+              year,
+              risk.treatment.date,
+              risk.unmet[..row],
+              day,
+            ))
+      }
+
       end = max(end, try met_date(farm.rain, year, risk.treatment.date, sowing.date, unmet))
     }
   }
@@ -58,6 +160,8 @@ pub data Prospect { date: Date, years: Int }
 // The planned date, and the first by which the wait is over in half of the years, nine in ten and
 // all. `years` has the start of each.
 pub fn prospects(farm: Farm, sowing: Sowing, risks: [Risk], years: [Date]) -> List<Prospect> {
+  proved require farm.has_risks(sowing, risks)
+
   if years.is_empty() { return [] }
   ends = years.filter_map(year => end_of_wait(farm, sowing, risks, year)).sorted()
   var dates: List<Date> = [sowing.date]

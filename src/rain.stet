@@ -1,4 +1,6 @@
 // The farm's rain record, and how much of it counts toward a wait.
+part proofs/rain
+
 import time { Date }
 
 // Three places hold a hundredth of an inch, 0.254 mm, exactly.
@@ -84,22 +86,68 @@ proof fn counted_rain_is_a_difference(
   }
 }
 
+// The rain from the day numbered `from` to the day before `until`, in thousandths of a millimeter.
+// Days go by number here, since rain that's laid over later days can run past the calendar's end.
+pub spec fn rain_within(readings: [Reading], from: Int, until: Int) -> Int {
+  readings.sum(reading => if from <= reading.date.day_number() < until {
+    reading.rain.units
+  } else {
+    0
+  })
+}
+
 // How many readings are dated before the day with this number.
 pub fn RainRecord.readings_before(self, day: Int) -> Int {
+  claim 0 <= result <= @readings.size
+  claim every at, reading in @readings { (at < result) == (reading.date.day_number() < day) }
+
   @readings.partition_point(reading => reading.date.day_number() < day)
 }
 
 // All the rain from the day with this number on.
 pub fn RainRecord.rain_from(self, from: Int) -> Millimeters {
-  @totals[@readings.size] - @totals[@readings_before(from)]
+  claim every until: Int {
+    rain_within(@readings, from, until) <= result.units
+      and if every reading in @readings { reading.date.day_number() < until } {
+        rain_within(@readings, from, until) == result.units
+      }
+  }
+
+  start = @readings_before(from)
+  prove every until: Int {
+    rain_within(@readings, from, until) <= @totals[@readings.size].units - @totals[start].units
+      and if every reading in @readings { reading.date.day_number() < until } {
+        rain_within(@readings, from, until) == @totals[@readings.size].units - @totals[start].units
+      }
+  } by {
+    rain_within_is_a_difference(@readings, from, until, start, count_before(@readings, until))
+    totals_never_fall(self)
+  }
+
+  @totals[@readings.size] - @totals[start]
 }
 
 // The number of the first day that has this much rain behind it, counting from the day `from`.
 pub fn RainRecord.first_day_with(self, amount: Millimeters, from: Int) -> Int? {
   require amount > 0
+  claim every until: Int {
+    (rain_within(@readings, from, until) >= amount.units) == (result is some(day) and until >= day)
+  }
 
   start = @readings_before(from)
+  proof totals_never_fall(self)
   end = @totals.partition_point(total => total - @totals[start] < amount)
+  prove every at, total in @totals {
+    (at < end) == (total.units - @totals[start].units < amount.units)
+  }
+
+  prove every until: Int {
+    (rain_within(@readings, from, until) >= amount.units)
+      == (end < @totals.size and @readings[end - 1].date.day_number() < until)
+  } by {
+    rain_within_is_a_difference(@readings, from, until, start, count_before(@readings, until))
+  }
+
   if end == @totals.size { return none }
   @readings[end - 1].date.day_number() + 1
 }

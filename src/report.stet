@@ -117,6 +117,8 @@ fn entry(farm: Farm, sowing: Sowing, past: PastYears?) -> Entry {
 fn is_due_outlook(needs: Needs) -> Bool { needs.rain_left > 0 and not needs.lacks_label }
 
 fn advice(farm: Farm, sowing: Sowing, verdict: Verdict, past: PastYears) -> Text {
+  proved require farm.has_risks(sowing, verdict.risks)
+
   var text = ""
   if is_due_outlook(verdict.needs) {
     text += describe_outlook(prospects(farm, sowing, verdict.risks, past.starts), past.starts.size)

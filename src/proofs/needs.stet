@@ -50,7 +50,7 @@ proof fn lacking_label_is_exact(farm: Farm, sowing: Sowing, risks: [Risk], needs
   }
 }
 
-proof fn unmet_conditions_are_listed(farm: Farm, sowing: Sowing, risks: [Risk]) {
+pub proof fn unmet_conditions_are_listed(farm: Farm, sowing: Sowing, risks: [Risk]) {
   require farm.has_risks(sowing, risks)
   claim every treatment in farm.treatments {
     every condition in farm.labels {

@@ -1,0 +1,72 @@
+// The lemmas that only this module's proofs use.
+part of outlook
+
+proof fn real_rain_by_number(readings: [Reading], treated: Date, day: Date) {
+  claim counted_rain(readings, treated, day)
+    == rain_within(readings, treated.day_number() + 1, day.day_number())
+}
+
+proof fn laid_rain_by_number(record: RainRecord, year: Date, treated: Date, day: Date) {
+  spec moved = shift(record, year)
+  claim laid_rain(record.readings, year, treated, day) == rain_within(
+    record.readings,
+    max(treated.day_number() + 1 - moved, year.day_number()),
+    day.day_number() - moved,
+  )
+}
+
+// No laid rain counts until all the real readings are past.
+proof fn laid_rain_follows_the_record(record: RainRecord, year: Date, treated: Date, day: Date) {
+  claim laid_rain(record.readings, year, treated, day) >= 0
+  claim laid_rain(record.readings, year, treated, day) == 0
+    or every reading in record.readings { reading.date.day_number() < day.day_number() }
+}
+
+proof fn met_stays_met(
+  condition: Condition,
+  readings: [Reading],
+  year: Date,
+  treated: Date,
+  sown: Date,
+) {
+  claim every day: Date {
+    if day >= sown and have_months_passed(condition.months, treated, sown) {
+      have_months_passed(condition.months, treated, day)
+    }
+  }
+
+  claim every day: Date {
+    if day >= sown {
+      counted_rain(readings, treated, day) + laid_rain(readings, year, treated, day)
+        >= counted_rain(readings, treated, sown)
+    }
+  }
+}
+
+spec fn would_meet_all(
+  readings: [Reading],
+  year: Date,
+  treated: Date,
+  listed: [Unmet],
+  day: Date,
+) -> Bool {
+  every unmet in listed { would_be_met(unmet.condition, readings, year, treated, day) }
+}
+
+proof fn only_risks_put_it_off(farm: Farm, sowing: Sowing, risks: [Risk], year: Date, day: Date) {
+  require farm.has_risks(sowing, risks) and day >= sowing.date
+  claim would_be_over(farm, sowing, year, day) == every risk in risks {
+    would_meet_all(farm.rain.readings, year, risk.treatment.date, risk.unmet, day)
+  }
+
+  unmet_conditions_are_listed(farm, sowing, risks)
+  prove every treatment in farm.treatments {
+    every condition in farm.labels {
+      if is_met(condition, farm.rain.readings, treatment.date, sowing.date) {
+        would_be_met(condition, farm.rain.readings, year, treatment.date, day)
+      }
+    }
+  } by {
+    met_stays_met(condition, farm.rain.readings, year, treatment.date, sowing.date)
+  }
+}
