@@ -4,7 +4,8 @@ part proofs/outlook
 import time { Date, DayNumber }
 import ./check { Farm, Risk, Sowing, Unmet }
 import ./labels { Condition, have_months_passed, is_met }
-import ./needs { unmet_conditions_are_listed }
+import ./needs { has_later_records, unmet_conditions_are_listed }
+import ./names { Soil }
 import ./rain { Millimeters, RainRecord, Reading, counted_rain, rain_within }
 
 // The rain that counts toward a wait from the unrecorded days, when the record is laid over them
@@ -154,6 +155,77 @@ fn end_of_wait(farm: Farm, sowing: Sowing, risks: [Risk], year: Date) -> Date? {
   end
 }
 
+// If a past year's rain came again just as it was laid, and went into rain.csv, the sowing would
+// pass on that year's date, and no sooner. That's unless its entry says that a label condition is
+// missing, or that it has to be checked again.
+pub proof fn laid_rain_would_end_the_wait(
+  farm: Farm,
+  sowing: Sowing,
+  year: Date,
+  wetter: RainRecord,
+  again: [Reading],
+  day: Date,
+) {
+  spec readings = farm.rain.readings
+
+  require not readings.is_empty() and wetter.readings == readings + again
+  require is_repeat(
+    again,
+    readings.filter(reading => reading.date >= year),
+    year,
+    readings[readings.size - 1].date,
+  )
+  require not has_later_records(farm, sowing) and day >= sowing.date
+  require every treatment in farm.treatments {
+    every soil: Soil { not farm.is_unlabeled(sowing, treatment, soil) }
+  }
+
+  claim Farm { ..farm, rain: wetter }.passes(Sowing { ..sowing, date: day })
+    == would_be_over(farm, sowing, year, day)
+
+  prove every treatment in farm.treatments {
+    counted_rain(wetter.readings, treatment.date, day)
+      == counted_rain(readings, treatment.date, day)
+        + laid_rain(readings, year, treatment.date, day)
+  } by {
+    repeat_is_laid_rain(readings, again, year, treatment.date, day)
+  }
+}
+
+// Whether `again` has the rain of `past`, with `year` moved to the day after `last_read`.
+spec fn is_repeat(again: [Reading], past: [Reading], year: Date, last_read: Date) -> Bool {
+  again.size == past.size and every at, reading in past {
+    again[at].rain == reading.rain
+      and time.days_between(last_read, again[at].date) == 1 + time.days_between(year, reading.date)
+  }
+}
+
+// The date for each year that has one, earliest first.
+fn ends_of_wait(farm: Farm, sowing: Sowing, risks: [Risk], years: [Date]) -> List<Date> {
+  proved require farm.has_risks(sowing, risks)
+  claim every end in result { end >= sowing.date }
+  claim every day: Date {
+    if day >= sowing.date {
+      result.count(end => end <= day) == years.count(year => would_be_over(farm, sowing, year, day))
+    }
+  }
+
+  var ends = List<Date>()
+  for at, year in years {
+    invariant every end in ends { end >= sowing.date }
+    invariant every day: Date {
+      if day >= sowing.date {
+        ends.count(end => end <= day)
+          == years[..at].count(done => would_be_over(farm, sowing, done, day))
+      }
+    }
+
+    if end_of_wait(farm, sowing, risks, year) is some(end) { ends.push(end) }
+  }
+
+  ends.sorted()
+}
+
 // In `years` of the past years, the wait would be over by this date.
 pub data Prospect { date: Date, years: Int }
 
@@ -161,11 +233,16 @@ pub data Prospect { date: Date, years: Int }
 // all. `years` has the start of each.
 pub fn prospects(farm: Farm, sowing: Sowing, risks: [Risk], years: [Date]) -> List<Prospect> {
   proved require farm.has_risks(sowing, risks)
+  claim every line in result {
+    line.years == years.count(year => would_be_over(farm, sowing, year, line.date))
+  }
 
   if years.is_empty() { return [] }
-  ends = years.filter_map(year => end_of_wait(farm, sowing, risks, year)).sorted()
+  ends = ends_of_wait(farm, sowing, risks, years)
   var dates: List<Date> = [sowing.date]
   for tenths in [5, 9, 10] {
+    invariant every date in dates { date >= sowing.date }
+
     wanted = (years.size * tenths).ceil_div(10)
     if ends.get(wanted - 1) is some(date) { _ = dates.push_unique(date) }
   }

@@ -13,30 +13,38 @@ pub fn Report.new(farm: Farm, plan: [Sowing], with_advice: Bool) -> Report {
   claim result.all_pass == every sowing in plan { farm.passes(sowing) }
 
   // Each sowing has its entry, in the plan's order, and the totals count those that don't pass.
+  // Neither is given the past years, so advice only adds to them.
   spec years = past_to_try(farm, with_advice)
   claim result.text
-    == plan.flat_map(sowing => entry(farm, sowing, years).text.bytes)
+    == plan.flat_map(sowing => advised(farm, sowing, entry(farm, sowing), years).bytes)
       + summary(plan.count(sowing => not farm.passes(sowing)), plan.size)
-      + last_line(farm.rain, years, plan.any(sowing => entry(farm, sowing, years).is_due_outlook))
+      + last_line(
+        farm.rain,
+        years,
+        plan.any(sowing => is_due_outlook(entry(farm, sowing).verdict.needs)),
+      )
 
   past = past_to_try(farm, with_advice)
-  var text = "", risky_count = 0, is_outlook_due = false
+  var text = "", risky_count = 0, is_any_due = false
   for at, sowing in plan {
-    invariant text == plan[..at].flat_map(done => entry(farm, done, past).text.bytes)
+    invariant text
+      == plan[..at].flat_map(done => advised(farm, done, entry(farm, done), past).bytes)
     invariant risky_count == plan[..at].count(done => not farm.passes(done))
-    invariant is_outlook_due == plan[..at].any(done => entry(farm, done, past).is_due_outlook)
+    invariant is_any_due == plan[..at].any(done => is_due_outlook(entry(farm, done).verdict.needs))
 
-    checked = entry(farm, sowing, past)
-    if not checked.passes { risky_count += 1 }
-    if checked.is_due_outlook { is_outlook_due = true }
-    text += checked.text
+    checked = entry(farm, sowing)
+    if not checked.verdict.risks.is_empty() { risky_count += 1 }
+    if is_due_outlook(checked.verdict.needs) { is_any_due = true }
+    text += advised(farm, sowing, checked, past)
   }
 
-  text += summary(risky_count, plan.size) + last_line(farm.rain, past, is_outlook_due)
+  text += summary(risky_count, plan.size) + last_line(farm.rain, past, is_any_due)
   Report { text, all_pass: risky_count == 0 }
 }
 
 fn past_to_try(farm: Farm, with_advice: Bool) -> PastYears? {
+  claim (result is none) == not with_advice
+
   if with_advice { PastYears(farm.rain) } else { none }
 }
 
@@ -70,13 +78,13 @@ spec fn is_last_record(farm: Farm, sowing: Sowing) -> Bool {
     and farm.changes.all(change => not change.from.has(sowing.field) or change.date <= sowing.date)
 }
 
-// The part of the report that's about one sowing.
-data Entry { text: Text, passes: Bool, is_due_outlook: Bool }
+// The part of the report that's about one sowing. Any advice goes between its text and its warning.
+data Entry { text: Text, warning: Text, verdict: Verdict }
 
-// `past` is none unless advice was asked for.
-fn entry(farm: Farm, sowing: Sowing, past: PastYears?) -> Entry {
+fn entry(farm: Farm, sowing: Sowing) -> Entry {
   spec ok_line = "ok     {sowing.date}  {sowing.crop} in {sowing.field}\n"
-  claim result.passes == farm.passes(sowing)
+  claim result.verdict.risks.is_empty() == farm.passes(sowing)
+  claim farm.has_risks(sowing, result.verdict.risks)
   claim if farm.passes(sowing) {
     any found: Uncounted {
       found.is_exact(farm, sowing) and result.text == ok_line + describe_uncounted(sowing, found)
@@ -95,22 +103,39 @@ fn entry(farm: Farm, sowing: Sowing, past: PastYears?) -> Entry {
     }
   }
 
-  claim if not farm.passes(sowing) and has_later_records(farm, sowing) {
-    result.text.ends_with(recheck_warning)
-  }
+  claim result.warning
+    == if not farm.passes(sowing) and has_later_records(farm, sowing) {
+      recheck_warning
+    } else {
+      ""
+    }
 
   verdict = Verdict(farm, sowing)
   heading = "{sowing.date}  {sowing.crop} in {sowing.field}"
   if verdict.risks.is_empty() {
     left_out = describe_uncounted(sowing, Uncounted(farm, sowing))
-    return Entry { text: "ok     {heading}\n" + left_out, passes: true, is_due_outlook: false }
+    return Entry { text: "ok     {heading}\n" + left_out, warning: "", verdict }
   }
 
   var text = "RISKY  {heading}: needs {describe_needs(verdict.needs)}\n"
   text += describe_risks(farm, sowing, verdict.risks)
-  if past is some(years) { text += advice(farm, sowing, verdict, years) }
-  if verdict.must_recheck { text += recheck_warning }
-  Entry { text, passes: false, is_due_outlook: is_due_outlook(verdict.needs) }
+  Entry { text, warning: if verdict.must_recheck { recheck_warning } else { "" }, verdict }
+}
+
+// The whole entry, with advice if the sowing is risky. `past` is none unless that was asked for.
+fn advised(farm: Farm, sowing: Sowing, plain: Entry, past: PastYears?) -> Text {
+  proved require farm.has_risks(sowing, plain.verdict.risks)
+  claim if past is none or farm.passes(sowing) { result == plain.text + plain.warning }
+  claim if past is some(years) and not farm.passes(sowing) {
+    result == plain.text + advice(farm, sowing, plain.verdict, years) + plain.warning
+  }
+
+  var text = copy plain.text
+  if past is some(years) and not plain.verdict.risks.is_empty() {
+    text += advice(farm, sowing, plain.verdict, years)
+  }
+
+  text + plain.warning
 }
 
 // While a label condition is missing, no rain would make the sowing pass.

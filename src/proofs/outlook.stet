@@ -70,3 +70,41 @@ proof fn only_risks_put_it_off(farm: Farm, sowing: Sowing, risks: [Risk], year: 
     met_stays_met(condition, farm.rain.readings, year, treatment.date, sowing.date)
   }
 }
+
+proof fn repeat_is_laid_rain(
+  readings: [Reading],
+  again: [Reading],
+  year: Date,
+  treated: Date,
+  day: Date,
+) {
+  require not readings.is_empty()
+
+  spec past = readings.filter(reading => reading.date >= year)
+  spec last_read = readings[readings.size - 1].date
+
+  require is_repeat(again, past, year, last_read)
+
+  claim counted_rain(again, treated, day) == laid_rain(readings, year, treated, day)
+
+  repeat_is_moved(again, past, year, last_read, treated, day)
+}
+
+proof fn repeat_is_moved(
+  again: [Reading],
+  past: [Reading],
+  year: Date,
+  last_read: Date,
+  treated: Date,
+  day: Date,
+) {
+  require is_repeat(again, past, year, last_read)
+  claim counted_rain(again, treated, day) == past.sum(reading => {
+    laid_on = last_read.day_number() + 1 + time.days_between(year, reading.date)
+    if treated.day_number() < laid_on < day.day_number() { reading.rain.units } else { 0 }
+  })
+
+  if not past.is_empty() {
+    repeat_is_moved(again[..again.size - 1], past[..past.size - 1], year, last_read, treated, day)
+  }
+}
