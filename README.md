@@ -43,10 +43,58 @@ ok     2026-04-20  canola in Creek
   not counted: Creek changes on 2026-12-15, after the sowing (changes.csv line 3)
 ```
 
+## Advice: wait for rain, or sow something else
+Add `--advice`, before or after the folder. It only adds lines, so the verdicts, the needs, the
+totals and the exit code stay the same.
+
+    tmp/too-soon-to-sow example --advice
+
+```text
+RISKY  2027-04-20  canola in Home Block: needs 52 more days and 61.8 mm more rain
+  Lingerol, applied to Creek on 2026-06-11 (treatments.csv line 3)
+    the label asks for 12 months and 250 mm (labels.csv line 4)
+      52 days short: the months end on 2027-06-11
+      61.8 mm short: 188.2 mm counted, 3 readings missing, 170 days not yet recorded
+  outlook: the wait would be over by 2027-04-20 in 0 of 4 past years
+  outlook: the wait would be over by 2027-06-11 in 3 of 4 past years
+  outlook: the wait would be over by 2027-06-15 in 4 of 4 past years
+  could sow instead: wheat; barley
+RISKY  2027-05-10  lentils in Ridge East: needs 54.3 mm more rain
+  Duramet, applied to Ridge East on 2026-07-20 (treatments.csv line 5)
+    the label asks for 9 months and 200 mm (labels.csv line 7)
+      54.3 mm short: 145.7 mm counted, 3 readings missing, 190 days not yet recorded
+  outlook: the wait would be over by 2027-05-10 in 3 of 4 past years
+  outlook: the wait would be over by 2027-05-22 in 4 of 4 past years
+  could sow instead: wheat
+ok     2027-05-10  lentils in Ridge West
+RISKY  2027-05-15  oats in Long Acre: needs a missing label condition
+  Duramet, applied to Long Acre on 2026-07-21 (treatments.csv line 6)
+    labels.csv has no condition for oats on clay, so the wait is unknown
+    labels.csv has no condition for oats on loam, so the wait is unknown
+  could sow instead: wheat
+
+4 sowings checked: 3 risky, 1 ok.
+The outlook fills the days from 2026-11-01 with the rain of 4 past years, 3 readings missing.
+```
+
+A risky sowing gets an outlook if it needs rain and lacks no label condition. Each past year of
+rain.csv is tried in turn, by laying the record from that year's start over the days after the last
+reading. The lines give the planned date, and the first dates by which the wait would be over in at
+least half of those years, nine in ten, and all. The laid rain stops where the record does, so a
+long wait may never end, and a share that's never reached is left out. It takes a year of records.
+
+**The outlook is no forecast.** It only says what earlier years would have done, and the next may be
+drier than any of them. **Missing readings make it look drier** than those years were, since they
+give no rain. Record the real rain, and check again before you sow. The outlook goes by the
+treatments up to the planned date, so a "check again" line holds for its dates too.
+
+"Could sow instead" lists the crops of names.csv that would be "ok" in that field on that date, on
+measured rain alone. It doesn't show the "not counted" lines that their "ok" might have.
+
 ## Your records
-Copy [example/](example), whose products and labels are made up, and fill in its seven CSV files.
-All seven must be there, even if one has only its first row. In a spreadsheet, save each as
-"CSV UTF-8".
+Copy [example/](example), whose products, labels and rain are made up, and fill in its seven CSV
+files. All seven must be there, even if one has only its first row. In a spreadsheet, save each
+as "CSV UTF-8".
 
 | File | Columns | What goes in it |
 |-|-|-|
@@ -114,6 +162,19 @@ records that are accepted.
   its entry says that a label condition is missing or that you have to check again. That covers rain
   dated after both the last reading and the ground's last treatment, and before the new sowing day.
 
+**Advice**
+- Advice is only added under a risky sowing, ahead of any "check again" line, and after the totals.
+  The rest of the report and the exit code are the same without it.
+- The crops that are found are exactly those of the farm's that would pass in that field on that
+  date, in order. Taking the farm's crops from names.csv is only tested.
+- The date that's found for a past year is the first, from the planned one on, on which real and
+  laid rain and the months meet every row that applies to the planned sowing. If no date is found,
+  none would. Each outlook date's count is exactly the years whose wait is over by then.
+- If that year's rain came again as it was laid, and you recorded it, the sowing would pass on that
+  date and no sooner, unless a label condition is missing or you have to check again.
+- The rest is only tested: finding the past years and their missing readings, which sowings are due
+  an outlook, choosing the dates for half, nine in ten and all, and printing the advice.
+
 **Only tested**
 - Splitting the files into rows and cells, reading the cells, and matching names to names.csv, which
   is what catches a misspelling. It's proved that loading makes as many changes, labels, treatments
@@ -122,9 +183,10 @@ records that are accepted.
 - The counts of readings that are missing or not yet recorded, and the wording of the totals.
 - That the command passes the loaded records to the printing step, and exits with its code.
 
-One test compares the whole report with a separate day-by-day model on generated farms. Another runs
-500 fields with 60,000 treatments and a century of rain, which takes about a second. A third times
-farms whose boundaries keep moving.
+Tests compare the whole report, with and without advice, with a separate day-by-day model on
+generated farms. Another runs 500 fields with 60,000 treatments and a century of rain, which takes a
+second or two, or under ten with advice on 500 risky sowings and 44 crops. One more times farms
+whose boundaries keep moving.
 
 The proofs are about runs that finish. Arithmetic and lookups that aren't proved safe are checked at
 run time. Nothing can check that a label or a date was copied correctly.

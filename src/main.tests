@@ -93,6 +93,41 @@ test "the example in the README" with scenarios {
   })
 }
 
+const example_advice = """
+  RISKY  2027-04-20  canola in Home Block: needs 52 more days and 61.8 mm more rain
+    Lingerol, applied to Creek on 2026-06-11 (treatments.csv line 3)
+      the label asks for 12 months and 250 mm (labels.csv line 4)
+        52 days short: the months end on 2027-06-11
+        61.8 mm short: 188.2 mm counted, 3 readings missing, 170 days not yet recorded
+    outlook: the wait would be over by 2027-04-20 in 0 of 4 past years
+    outlook: the wait would be over by 2027-06-11 in 3 of 4 past years
+    outlook: the wait would be over by 2027-06-15 in 4 of 4 past years
+    could sow instead: wheat; barley
+  RISKY  2027-05-10  lentils in Ridge East: needs 54.3 mm more rain
+    Duramet, applied to Ridge East on 2026-07-20 (treatments.csv line 5)
+      the label asks for 9 months and 200 mm (labels.csv line 7)
+        54.3 mm short: 145.7 mm counted, 3 readings missing, 190 days not yet recorded
+    outlook: the wait would be over by 2027-05-10 in 3 of 4 past years
+    outlook: the wait would be over by 2027-05-22 in 4 of 4 past years
+    could sow instead: wheat
+  ok     2027-05-10  lentils in Ridge West
+  RISKY  2027-05-15  oats in Long Acre: needs a missing label condition
+    Duramet, applied to Long Acre on 2026-07-21 (treatments.csv line 6)
+      labels.csv has no condition for oats on clay, so the wait is unknown
+      labels.csv has no condition for oats on loam, so the wait is unknown
+    could sow instead: wheat
+
+  4 sowings checked: 3 risky, 1 ok.
+  The outlook fills the days from 2026-11-01 with the rain of 4 past years, 3 readings missing.
+
+  """
+
+test "the advice in the README" with scenarios {
+  with_example(() => {
+    expect run_command(". --advice") == CommandResult { exit_code: 1, stdout: example_advice }
+  })
+}
+
 test "the days and rain that the report asks for are just enough" with scenarios {
   with_example(() => {
     add_rows("rain.csv", "2027-01-01,61.799")

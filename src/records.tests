@@ -157,5 +157,5 @@ test "a code for a missing reading isn't taken for rain" {
 
 test "a day's rain can't be entered twice" {
   expect refusal(:rain, "2026-06-01,{each("0", "5", "")}")
-    == "rain.csv line 155: 2026-06-01 is already on line 2"
+    == "rain.csv line 1463: 2026-06-01 is already on line 1310"
 }
