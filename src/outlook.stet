@@ -3,7 +3,7 @@ part proofs/outlook
 
 import time { Date, DayNumber }
 import ./check { Farm, Risk, Sowing, Unmet }
-import ./labels { Condition, have_months_passed, is_met }
+import ./labels { Condition, have_months_passed }
 import ./needs { has_later_records, unmet_conditions_are_listed }
 import ./names { Soil }
 import ./rain { Millimeters, RainRecord, Reading, counted_rain, rain_within }
@@ -59,13 +59,13 @@ fn rain_date(record: RainRecord, year: Date, treated: Date, needed: Millimeters)
   }
 
   from = treated.day_number() + 1
-  spec moved_by = shift(record, year)
-  spec laid_from = max(from - moved_by, year.day_number())
+  moved = shift(record, year)
+  laid_from = max(from - moved, year.day_number())
   prove every day: Date {
     counted_rain(record.readings, treated, day)
         == rain_within(record.readings, from, day.day_number())
       and laid_rain(record.readings, year, treated, day)
-        == rain_within(record.readings, laid_from, day.day_number() - moved_by)
+        == rain_within(record.readings, laid_from, day.day_number() - moved)
       and laid_rain(record.readings, year, treated, day) >= 0
       and (laid_rain(record.readings, year, treated, day) == 0
         or every reading in record.readings { reading.date.day_number() < day.day_number() })
@@ -80,8 +80,7 @@ fn rain_date(record: RainRecord, year: Date, treated: Date, needed: Millimeters)
     try record.first_day_with(needed, from)
   } else {
     // The real readings fall short, so laid rain has to make up the rest.
-    moved = shift(record, year)
-    moved + try record.first_day_with(rest, max(from - moved, year.day_number()))
+    moved + try record.first_day_with(rest, laid_from)
   }
 
   Date.from_day_number(try DayNumber.of(number))
@@ -95,7 +94,6 @@ fn met_date(record: RainRecord, year: Date, treated: Date, sown: Date, unmet: Un
       == (result is some(date) and day >= date)
   }
 
-  proof met_stays_met(unmet.condition, record.readings, year, treated, sown)
   served = match unmet.wait.time_left {
     :served => sown
     :days(_, ends) => ends
@@ -212,7 +210,6 @@ fn ends_of_wait(farm: Farm, sowing: Sowing, risks: [Risk], years: [Date]) -> Lis
 
   var ends = List<Date>()
   for at, year in years {
-    invariant every end in ends { end >= sowing.date }
     invariant every day: Date {
       if day >= sowing.date {
         ends.count(end => end <= day)

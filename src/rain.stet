@@ -113,18 +113,7 @@ pub fn RainRecord.rain_from(self, from: Int) -> Millimeters {
       }
   }
 
-  start = @readings_before(from)
-  prove every until: Int {
-    rain_within(@readings, from, until) <= @totals[@readings.size].units - @totals[start].units
-      and if every reading in @readings { reading.date.day_number() < until } {
-        rain_within(@readings, from, until) == @totals[@readings.size].units - @totals[start].units
-      }
-  } by {
-    rain_within_is_a_difference(@readings, from, until, start, count_before(@readings, until))
-    totals_never_fall(self)
-  }
-
-  @totals[@readings.size] - @totals[start]
+  @totals[@readings.size] - @totals[@readings_before(from)]
 }
 
 // The number of the first day that has this much rain behind it, counting from the day `from`.
@@ -135,6 +124,8 @@ pub fn RainRecord.first_day_with(self, amount: Millimeters, from: Int) -> Int? {
   }
 
   start = @readings_before(from)
+
+  // No reading is negative, so the totals are in order and can be searched.
   proof totals_never_fall(self)
   end = @totals.partition_point(total => total - @totals[start] < amount)
   prove every at, total in @totals {

@@ -22,27 +22,6 @@ proof fn laid_rain_follows_the_record(record: RainRecord, year: Date, treated: D
     or every reading in record.readings { reading.date.day_number() < day.day_number() }
 }
 
-proof fn met_stays_met(
-  condition: Condition,
-  readings: [Reading],
-  year: Date,
-  treated: Date,
-  sown: Date,
-) {
-  claim every day: Date {
-    if day >= sown and have_months_passed(condition.months, treated, sown) {
-      have_months_passed(condition.months, treated, day)
-    }
-  }
-
-  claim every day: Date {
-    if day >= sown {
-      counted_rain(readings, treated, day) + laid_rain(readings, year, treated, day)
-        >= counted_rain(readings, treated, sown)
-    }
-  }
-}
-
 spec fn would_meet_all(
   readings: [Reading],
   year: Date,
@@ -60,15 +39,6 @@ proof fn only_risks_put_it_off(farm: Farm, sowing: Sowing, risks: [Risk], year: 
   }
 
   unmet_conditions_are_listed(farm, sowing, risks)
-  prove every treatment in farm.treatments {
-    every condition in farm.labels {
-      if is_met(condition, farm.rain.readings, treatment.date, sowing.date) {
-        would_be_met(condition, farm.rain.readings, year, treatment.date, day)
-      }
-    }
-  } by {
-    met_stays_met(condition, farm.rain.readings, year, treatment.date, sowing.date)
-  }
 }
 
 proof fn repeat_is_laid_rain(
