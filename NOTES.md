@@ -1,7 +1,10 @@
 # Notes
 
 ## Open questions
-None.
+- What should a total give a treatment that was applied on one of the days that it covers? The
+  ticket says that a total counts as rain on its date, but some or all of it may have fallen before
+  the treatment, which rule 1 forbids counting. So for now none of it counts toward that wait. Its
+  days still aren't missing readings, and the report doesn't say that it was left out. Should it?
 
 ## Rules that must always hold
 1. Rain that fell before a treatment never counts toward its wait.
@@ -20,6 +23,9 @@ None.
 12. If a past year's rain came again just as it was laid, the wait would be over on that year's
     date, and no sooner. For rules 1 and 2, laid rain is new rain on the day that it's laid on.
 13. A crop is offered exactly when planning it there on that date would give "ok".
+14. Records in which two readings cover the same day never get a report.
+15. Records without a `days` column, or with only 1 or nothing in it, give the report that they gave
+    before there was such a column.
 
 ## Other rules
 - A sown field's next change is the earliest one after the sowing that has the field under `from`.
@@ -29,7 +35,13 @@ None.
   show later treatments of the field that it was split from.
 - Rain on the day of a treatment doesn't count. Rain on or after the planned date doesn't lessen
   what's needed, even if it has fallen since.
-- Each reading is taken as that day's rain alone, also after a gap.
+- A reading covers its `days`, ending on its date, and no others, also after a gap. Those days
+  aren't missing readings, even for a wait that its rain doesn't count toward.
+- A total for several days counts as rain on its date, but only toward treatments from before its
+  first day.
+- `days` is a whole number from 1 to 31, or empty for 1. It's checked even in a row with an empty
+  `mm`, which covers no days. `days 2` is refused even if there's no `days` column.
+- Two readings that cover the same day are refused, even with 0 mm, with both of their lines.
 - One rain gauge covers the farm, and a label has one rate. A product whose wait depends on its rate
   takes a name for each rate.
 - If no label condition covers a product, crop and soil, the sowing doesn't pass, however old the
@@ -48,8 +60,8 @@ None.
 - A field can be in only one change a day.
 - A crop that a label names for some soils doesn't fall under `other` on the remaining soils.
 - A soil or a crop can't be called `any` or `other`.
-- A day's rain must be at least 0 and under 999 mm, so that codes such as 999.9 and -9999 aren't
-  taken for readings. A smaller code, such as 99.9, can't be told from rain.
+- A reading, even a total, must be at least 0 and under 999 mm, so that codes such as 999.9 and
+  -9999 aren't taken for readings. A smaller code, such as 99.9, can't be told from rain.
 - Rain has at most three decimal places, months are whole, and a date can be in rain.csv only once.
 - Names and column headings match whatever their case. Rows and columns may be in any order, and
   empty rows are ignored. Files are UTF-8, with commas between cells.
@@ -67,6 +79,8 @@ None.
 - The unrecorded days begin the day after the last reading, and an empty `mm` is no reading. Past
   years run back to back before that day, each starting on its month and day, or on 28 February
   where there's no 29th. A year that starts before the first reading, or has none, is left out.
+- In past years, a total is its date's rain, and its other days are readings of 0, so the record
+  begins on the first day that's covered. Once laid, it's one day's rain like any other.
 - To try a year, the record is laid from that year's start, day for day, over the unrecorded days.
   It runs on through the later years to the last reading, and then gives nothing. Missing readings
   give nothing, and gaps before the last reading aren't filled.
