@@ -1,14 +1,18 @@
 // Short ways to write the values that several modules' tests need.
 import time { Date }
 import ./labels { Condition, Crops, Months, RequiredRain, Soils }
-import ./rain { DailyRain, RainRecord, Reading }
+import ./rain { DailyRain, DaysCovered, RainRecord, Reading }
 
 pub fn day(text: Str) -> Date { Date.read(text) else panic("a test's dates are valid") }
 
 pub fn rain_record(readings: [(Str, DailyRain)]) -> RainRecord {
+  record_of_totals(readings.map(((date, amount)) => (date, amount, 1)))
+}
+
+pub fn record_of_totals(readings: [(Str, DailyRain, DaysCovered)]) -> RainRecord {
   var record = RainRecord()
-  for (date, amount) in readings {
-    if not record.add(Reading { date: day(date), rain: amount }) {
+  for (date, amount, days) in readings {
+    if not record.add(Reading { date: day(date), rain: amount, days }) {
       panic("a test's readings are in order")
     }
   }

@@ -9,7 +9,8 @@ import ./names { Soil }
 import ./rain { Millimeters, RainRecord, Reading, counted_rain, rain_within }
 
 // The rain that counts toward a wait from the unrecorded days, when the record is laid over them
-// from the day `year` on. That day falls on the one after the last reading.
+// from the day `year` on. That day falls on the one after the last reading. A total is laid as one
+// day's rain.
 spec fn laid_rain(readings: [Reading], year: Date, treated: Date, sown: Date) -> Int {
   last = readings.last() else return 0
   readings.sum(reading => {
@@ -58,9 +59,9 @@ fn rain_date(record: RainRecord, year: Date, treated: Date, needed: Millimeters)
       == (result is some(date) and day >= date)
   }
 
-  from = treated.day_number() + 1
+  from = record.counts_from(treated)
   moved = shift(record, year)
-  laid_from = max(from - moved, year.day_number())
+  laid_from = max(treated.day_number() + 1 - moved, year.day_number())
   prove every day: Date {
     counted_rain(record.readings, treated, day)
         == rain_within(record.readings, from, day.day_number())
@@ -70,7 +71,7 @@ fn rain_date(record: RainRecord, year: Date, treated: Date, needed: Millimeters)
       and (laid_rain(record.readings, year, treated, day) == 0
         or every reading in record.readings { reading.date.day_number() < day.day_number() })
   } by {
-    real_rain_by_number(record.readings, treated, day)
+    real_rain_by_number(record.readings, treated, from, day)
     laid_rain_by_number(record, year, treated, day)
     laid_rain_follows_the_record(record, year, treated, day)
   }
@@ -194,6 +195,7 @@ pub proof fn laid_rain_would_end_the_wait(
 spec fn is_repeat(again: [Reading], past: [Reading], year: Date, last_read: Date) -> Bool {
   again.size == past.size and every at, reading in past {
     again[at].rain == reading.rain
+      and again[at].days == 1
       and time.days_between(last_read, again[at].date) == 1 + time.days_between(year, reading.date)
   }
 }

@@ -1,5 +1,5 @@
 import ./check { Treatment }
-import ./helpers { day, lingerol, rain_record }
+import ./helpers { day, lingerol, rain_record, record_of_totals }
 import ./labels { Months, RequiredRain }
 import ./land { Land }
 
@@ -76,4 +76,20 @@ test "each date is given once, and a share that's never reached is left out" {
   expect prospects_of(70, "2027-03-12") == [("2027-03-12", 2)]
   expect prospects_of(161, "2027-03-01") == [("2027-03-01", 0), ("2029-01-07", 1)]
   expect prospects_of(162, "2027-03-01") == [("2027-03-01", 0)]
+}
+
+// The label asks for 30 mm, and the gauge showed that much for 1 to 10 July 2026.
+fn farm_with_total(treated: Str) -> Farm {
+  rain = record_of_totals([("2026-01-08", 0, 1), ("2026-07-10", 30, 10), ("2027-01-07", 0, 1)])
+  Farm { ..farm(treated, 0, 30), rain }
+}
+
+test "a real total ends a wait only if it began after the treatment" {
+  expect end_in("2026-01-08", farm_with_total("2026-06-30"), "2026-07-05") == day("2026-07-11")
+  expect end_in("2026-01-08", farm_with_total("2026-07-01"), "2026-07-05") == day("2027-07-11")
+}
+
+test "a total is laid as the rain of its own date" {
+  expect end_in("2026-01-08", farm_with_total("2027-07-09"), "2027-07-09") == day("2027-07-11")
+  expect end_in("2026-01-08", farm_with_total("2027-07-10"), "2027-07-10") is none
 }

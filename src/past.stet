@@ -2,8 +2,8 @@
 import time { Date }
 import ./rain { RainRecord }
 
-// The first day of each year that can be used, latest first, and how many of their days have no
-// reading.
+// The first day of each year that can be used, latest first, and how many of their days no
+// reading covers.
 pub data PastYears { starts: List<Date>, missing: Int }
 
 pub fn PastYears.new(record: RainRecord) -> PastYears {
@@ -11,8 +11,9 @@ pub fn PastYears.new(record: RainRecord) -> PastYears {
   first = record.readings.first() else return past
   last = record.readings[record.readings.size - 1]
   var years_back = 1, end = last.date.day_number() + 1
-  while year_start(last.date, years_back) is some(start) and start >= first.date {
-    read_days = record.readings_before(end) - record.readings_before(start.day_number())
+  while year_start(last.date, years_back) is some(start)
+      and start.day_number() >= first.first_day() {
+    read_days = record.days_covered(start.day_number(), end)
     if read_days > 0 {
       past.starts.push(start)
       past.missing += end - start.day_number() - read_days

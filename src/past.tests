@@ -1,4 +1,4 @@
-import ./helpers { day, rain_record }
+import ./helpers { day, rain_record, record_of_totals }
 
 // The past years of a record that has a reading on each of these days.
 fn past_of(dates: [Str]) -> PastYears { PastYears(rain_record(dates.map(date => (date, 0)))) }
@@ -30,4 +30,19 @@ test "years start on 28 February only where there's no 29th" {
 test "the record may reach both ends of the calendar" {
   expect past_of(["0000-01-01", "9999-12-31"])
     == PastYears { starts: [day("9999-01-01"), day("0000-01-01")], missing: 729 }
+}
+
+test "the record begins on the first day that a total covers" {
+  expect PastYears(record_of_totals([("2026-01-12", 4, 5), ("2027-01-07", 0, 2)]))
+    == PastYears { starts: [day("2026-01-08")], missing: 358 }
+  expect PastYears(record_of_totals([("2026-01-12", 4, 4), ("2027-01-07", 0, 2)]))
+    == PastYears { starts: [], missing: 0 }
+  expect PastYears(record_of_totals([("0000-01-02", 4, 31), ("0000-12-31", 0, 1)]))
+    == PastYears { starts: [day("0000-01-01")], missing: 363 }
+}
+
+test "a total's days are readings of the years that they fall in" {
+  record = record_of_totals([("2024-06-01", 0, 1), ("2026-01-09", 4, 3), ("2027-01-07", 0, 1)])
+  expect PastYears(record)
+    == PastYears { starts: [day("2026-01-08"), day("2025-01-08")], missing: 726 }
 }

@@ -10,40 +10,84 @@ pub type Millimeters = Decimal(3)
 // reading. One of those would meet any label's need for rain.
 pub type DailyRain = Millimeters where 0 <= it < 999
 
-pub data Reading { date: Date, rain: DailyRain }
+pub type DaysCovered = Int where 1 <= it <= 31
+
+// All the rain of `days` days, the last of which is `date`.
+pub data Reading { date: Date, rain: DailyRain, days: DaysCovered = 1 }
+
+// The number of the first day that it covers, which may be before the calendar begins.
+pub fn Reading.first_day(self) -> Int { @date.day_number() - @days + 1 }
 
 // A day whose reading is missing has no entry.
-pub type RainRecord { pub readonly readings: List<Reading>, totals: List<Millimeters> }
+pub type RainRecord {
+  pub readonly readings: List<Reading>,
+  totals: List<Millimeters>,
+  day_counts: List<Int>,  // The days that are covered by the readings before each position.
+}
   // Each total is the rain of the readings before its position.
   claim @totals.size == @readings.size + 1
   claim every at, total in @totals {
     total.units == @readings[..at].sum(reading => reading.rain.units)
   }
-  // The readings are in date order, and no day has two.
+  // The readings are in date order, and no two cover the same day.
   claim every i in 0..@readings.size {
-    every j in 0..i { @readings[j].date < @readings[i].date }
+    every j in 0..i { @readings[j].date.day_number() < @readings[i].first_day() }
   }
 
 pub fn RainRecord.new() -> RainRecord {
   claim result.readings.is_empty()
 
-  RainRecord { readings: [], totals: [0] }
+  RainRecord { readings: [], totals: [0], day_counts: [0] }
 }
 
-// Returns false, and adds nothing, unless the reading is for a later day than all the others.
+// Returns false, and adds nothing, unless the reading begins after all the others end.
 pub fn RainRecord.add(edit self, reading: Reading) -> Bool {
-  claim result == every earlier in old @readings { earlier.date < reading.date }
+  claim result == every earlier in old @readings { earlier.date.day_number() < reading.first_day() }
   claim @readings == if result { old @readings + [reading] } else { old @readings }
 
-  if @readings.last() is some(last) and last.date >= reading.date { return false }
+  if @readings.last() is some(last) and last.date.day_number() >= reading.first_day() {
+    return false
+  }
+
   @totals.push(@totals[@readings.size] + reading.rain)
+  @day_counts.push(@day_counts[@readings.size] + reading.days)
   @readings.push(reading)
   true
 }
 
+// Whether all the days that a reading covers lie between the treatment and the sowing. A total that
+// began sooner gives nothing, since nobody knows how much of it fell after the treatment.
+spec fn is_counted(reading: Reading, treated: Date, sown: Date) -> Bool {
+  time.days_between(treated, reading.date) >= reading.days and reading.date < sown
+}
+
 // The rain that counts toward a wait, in thousandths of a millimeter.
 pub spec fn counted_rain(readings: [Reading], treated: Date, sown: Date) -> Int {
-  readings.sum(reading => if treated < reading.date < sown { reading.rain.units } else { 0 })
+  readings.sum(reading => if is_counted(reading, treated, sown) { reading.rain.units } else { 0 })
+}
+
+// Returns the position of the first reading that begins after the day of a treatment.
+fn RainRecord.position_after(self, treated: Date) -> Int {
+  claim 0 <= result <= @readings.size
+  claim every at, reading in @readings {
+    (at >= result) == (reading.first_day() > treated.day_number())
+  }
+
+  next = @readings.partition_point(reading => reading.date <= treated)
+  began_sooner =
+    @readings.get(next) is some(reading) and reading.first_day() <= treated.day_number()
+  if began_sooner { next + 1 } else { next }
+}
+
+// The number of the first day whose reading would count toward a treatment's wait. That's the day
+// after the treatment, or else after the total that covers it.
+pub fn RainRecord.counts_from(self, treated: Date) -> Int {
+  claim every reading in @readings {
+    (reading.date.day_number() >= result) == (reading.first_day() > treated.day_number())
+  }
+
+  left_out = @readings[..@position_after(treated)].last() else return treated.day_number() + 1
+  max(treated, left_out.date).day_number() + 1
 }
 
 // Returns where the readings between two days start and end. It leaves out both days, since their
@@ -51,10 +95,10 @@ pub spec fn counted_rain(readings: [Reading], treated: Date, sown: Date) -> Int 
 fn RainRecord.positions_between(self, treated: Date, sown: Date) -> (Int, Int) {
   claim 0 <= result.0 <= result.1 <= @readings.size
   claim every at, reading in @readings {
-    (result.0 <= at < result.1) == (treated < reading.date < sown)
+    (result.0 <= at < result.1) == is_counted(reading, treated, sown)
   }
 
-  start = @readings.partition_point(reading => reading.date <= treated)
+  start = @position_after(treated)
   end = @readings.partition_point(reading => reading.date < sown)
   (start, max(start, end))
 }
@@ -75,7 +119,10 @@ proof fn counted_rain_is_a_difference(
   end: Int,
 ) {
   require 0 <= start <= end <= readings.size
-  require every at, reading in readings { (start <= at < end) == (treated < reading.date < sown) }
+  require every at, reading in readings {
+    (start <= at < end) == is_counted(reading, treated, sown)
+  }
+
   claim counted_rain(readings, treated, sown)
     == readings[..end].sum(reading => reading.rain.units)
       - readings[..start].sum(reading => reading.rain.units)
@@ -97,7 +144,7 @@ pub spec fn rain_within(readings: [Reading], from: Int, until: Int) -> Int {
 }
 
 // How many readings are dated before the day with this number.
-pub fn RainRecord.readings_before(self, day: Int) -> Int {
+fn RainRecord.readings_before(self, day: Int) -> Int {
   claim 0 <= result <= @readings.size
   claim every at, reading in @readings { (at < result) == (reading.date.day_number() < day) }
 
@@ -143,15 +190,29 @@ pub fn RainRecord.first_day_with(self, amount: Millimeters, from: Int) -> Int? {
   @readings[end - 1].date.day_number() + 1
 }
 
-// The days of a wait that have no reading: the gaps in the record, and those after its end.
+// How many days a reading covers, from the day numbered `from` to the day before `until`.
+pub fn RainRecord.days_covered(self, from: Int, until: Int) -> Int {
+  require from <= until
+
+  @days_covered_before(until) - @days_covered_before(from)
+}
+
+fn RainRecord.days_covered_before(self, day: Int) -> Int {
+  ended = @readings_before(day)
+  next = @readings.get(ended) else return @day_counts[ended]
+  @day_counts[ended] + max(day - next.first_day(), 0)
+}
+
+// The days of a wait that no reading covers: the gaps in the record, and those after its end.
 pub data UnreadDays { missing: Int, after_record: Int }
 
 pub fn RainRecord.unread_between(self, treated: Date, sown: Date) -> UnreadDays {
   days = max(time.days_between(treated, sown) - 1, 0)
   last = @readings.last() else return UnreadDays { missing: days, after_record: 0 }
   days_in_record = time.days_between(treated, last.date).clamp(0, days)
-  (start, end) = @positions_between(treated, sown)
-  UnreadDays { missing: days_in_record - (end - start), after_record: days - days_in_record }
+  from = treated.day_number() + 1
+  covered = @days_covered(from, from + days)
+  UnreadDays { missing: days_in_record - covered, after_record: days - days_in_record }
 }
 
 // Whatever fell up to the day of a treatment, its wait is credited with the same rain.

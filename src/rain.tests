@@ -1,4 +1,4 @@
-import ./helpers { day, rain_record }
+import ./helpers { day, rain_record, record_of_totals }
 
 fn june() -> RainRecord {
   rain_record([
@@ -39,4 +39,34 @@ test "an empty record has no rain" {
 test "a day can't be added twice, or out of order" {
   var record = june()
   expect not record.add(Reading { date: day(each("2026-06-07", "2026-06-04")), rain: 1 })
+}
+
+// 18 mm fell from 3 to 6 July.
+fn july() -> RainRecord {
+  record_of_totals([("2026-07-01", 5, 1), ("2026-07-06", 18, 4), ("2026-07-07", 2, 1)])
+}
+
+test "a total counts as rain on its date" {
+  expect july().rain_between(day("2026-07-02"), day("2026-07-06")) == 0
+  expect july().rain_between(day("2026-07-02"), day("2026-07-07")) == 18
+}
+
+test "a total doesn't count toward a treatment on any of its days" {
+  expect july().rain_between(day("2026-07-0{each(3..=6)}"), day("2026-07-10")) == 2
+}
+
+test "a total's days aren't missing, wherever a wait begins or ends among them" {
+  among = day("2026-07-0{each(3..=6)}")
+  expect july().unread_between(day("2026-06-30"), among)
+    == UnreadDays { missing: 1, after_record: 0 }
+  expect july().unread_between(among, day("2026-07-10"))
+    == UnreadDays { missing: 0, after_record: 2 }
+  expect july().unread_between(among, day("2026-07-06"))
+    == UnreadDays { missing: 0, after_record: 0 }
+}
+
+test "a total can't be added over a day that has a reading" {
+  var record = july()
+  expect not record.add(Reading { date: day("2026-07-10"), rain: 0, days: 4 })
+  expect record.add(Reading { date: day("2026-07-10"), rain: 0, days: 3 })
 }

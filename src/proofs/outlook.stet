@@ -1,9 +1,12 @@
 // The lemmas that only this module's proofs use.
 part of outlook
 
-proof fn real_rain_by_number(readings: [Reading], treated: Date, day: Date) {
-  claim counted_rain(readings, treated, day)
-    == rain_within(readings, treated.day_number() + 1, day.day_number())
+proof fn real_rain_by_number(readings: [Reading], treated: Date, from: Int, day: Date) {
+  require every reading in readings {
+    (reading.date.day_number() >= from) == (reading.first_day() > treated.day_number())
+  }
+
+  claim counted_rain(readings, treated, day) == rain_within(readings, from, day.day_number())
 }
 
 proof fn laid_rain_by_number(record: RainRecord, year: Date, treated: Date, day: Date) {
