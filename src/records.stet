@@ -6,7 +6,7 @@ import ./fields { Change, FieldEntry, Fields, HistoryError, flows, ground_is_nev
 import ./labels { Condition, Crops, Months, RequiredRain, Soils }
 import ./land { PlotId, held_ground_has_a_soil }
 import ./names { Crop, Field, Product, Soil }
-import ./rain { DailyRain, Millimeters, RainRecord, Reading }
+import ./rain { DailyRain, DaysCovered, Millimeters, RainRecord, Reading }
 import ./sheet { InputError, Row, Sheet }
 
 // What fields.csv said, and the fields that were worked out from it and the farm's changes.
@@ -248,6 +248,26 @@ fn read_condition(row: Row, known: KnownNames) -> Condition {
 fn parse_months(text: Str) -> Months? { Months.of(try text.to_int()) }
 fn parse_required_rain(text: Str) -> RequiredRain? { RequiredRain.of(try Millimeters.read(text)) }
 fn parse_daily_rain(text: Str) -> DailyRain? { DailyRain.of(try Millimeters.read(text)) }
+fn parse_days(text: Str) -> DaysCovered? { DaysCovered.of(try text.to_int()) }
+
+fn read_days(row: Row) -> DaysCovered {
+  if row.is_blank("days") { return 1 }
+  parse_days(row.text("days"))
+    else fail row.expected("days", "a whole number from 1 to 31, or empty for 1")
+}
+
+// Enters the row's line under each day that its reading covers, unless another reading has one.
+fn cover_days(edit covered: Map<Date, Int>, row: Row, reading: Reading) {
+  for back in 0..reading.days {
+    // Two readings that share a day before the calendar's first share that one too.
+    date = reading.date.plus_days(-back) else break
+    if covered.get(date) is some(line) {
+      fail row.error("{date} is already covered by the reading on line {line}")
+    }
+
+    covered[date] = row.line
+  }
+}
 
 spec fn says(row: Row, reading: Reading) -> Bool {
   row.is_filled("mm")
@@ -268,7 +288,7 @@ spec fn are_read_from(readings: [Reading], rows: [Row]) -> Bool {
 fn read_rain(rows: [Row]) -> RainRecord {
   claim if succeeds { are_read_from(result.readings, rows) }
 
-  var lines = Map<Date, Int>(), readings = List<Reading>()
+  var lines = Map<Date, Int>(), covered = Map<Date, Int>(), readings = List<Reading>()
   for at, row in rows {
     invariant every reading in readings {
       any done in rows { says(done, reading) }
@@ -279,12 +299,15 @@ fn read_rain(rows: [Row]) -> RainRecord {
     date = row.date()
     if lines.get(date) is some(line) { fail row.error("{date} is already on line {line}") }
     lines[date] = row.line
+    days = read_days(row)
     if row.is_blank("mm") { continue }
     amount = parse_daily_rain(row.text("mm")) else fail row.expected(
       "mm",
       "0 to 998.999 with up to 3 decimal places, or empty if it's missing",
     )
-    readings.push(Reading { date, rain: amount })
+    reading = Reading { date, rain: amount, days }
+    cover_days(edit covered, row, reading)
+    readings.push(reading)
   }
 
   var record = RainRecord()
@@ -292,7 +315,9 @@ fn read_rain(rows: [Row]) -> RainRecord {
   for at, reading in in_order {
     invariant record.readings == in_order[..at]
 
-    if not record.add(reading) { panic("the readings are sorted, and no two share a date") }
+    if not record.add(reading) {
+      panic("the readings are sorted, and no two cover the same day")
+    }
   }
 
   record

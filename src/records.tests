@@ -159,3 +159,52 @@ test "a day's rain can't be entered twice" {
   expect refusal(:rain, "2026-06-01,{each("0", "5", "")}")
     == "rain.csv line 1463: 2026-06-01 is already on line 1310"
 }
+
+fn rain_refusal(rows: Str) -> Text {
+  _ = read_rain(Sheet.rain.rows("date,mm,days\n{rows}")) catch e { return "{e}" }
+  "accepted"
+}
+
+test "days is a whole number from 1 to 31, even in a row with no reading" {
+  amount = each("18", "")
+  for days in ["", "1", "31"] {
+    expect rain_refusal("2026-07-06,{amount},{days}") == "accepted"
+  }
+
+  for days in ["0", "32", "-1", "1.5", "4.0", "four", "99999999999999999999"] {
+    expect rain_refusal("2026-07-06,{amount},{days}")
+      == "rain.csv line 2: days is \"{days}\", but should be "
+        + "a whole number from 1 to 31, or empty for 1"
+  }
+}
+
+test "a total has the same limits as a day's rain" {
+  expect rain_refusal("2026-07-06,998.999,31") == "accepted"
+  expect rain_refusal("2026-07-06,{each("999", "-1")},31").ends_with("or empty if it's missing")
+}
+
+test "two readings are refused exactly when they share a day, in either order" {
+  month = each("2026-07", "0000-01", "9999-12")
+  (first_end, first_days) = (each(1..=4), each(1..=4))
+  (second_end, second_days) = (each(1..=4), each(1..=4))
+  outcome =
+    rain_refusal("{month}-0{first_end},0,{first_days}\n{month}-0{second_end},0,{second_days}")
+  common = min(first_end, second_end)
+  if common <= max(first_end - first_days, second_end - second_days) {
+    expect outcome == "accepted"
+  } else {
+    how = if first_end == second_end { "on" } else { "covered by the reading on" }
+    expect outcome == "rain.csv line 3: {month}-0{common} is already {how} line 2"
+  }
+}
+
+test "a row with no reading covers no days, but its date is still given only once" {
+  expect rain_refusal("2026-07-05,,\n2026-07-06,18,4\n2026-07-04,,2\n2026-07-07,,31") == "accepted"
+  expect rain_refusal("2026-07-06,,\n2026-07-06,18,4")
+    == "rain.csv line 3: 2026-07-06 is already on line 2"
+}
+
+test "a shared day is reported ahead of a later mistake" {
+  expect rain_refusal("2026-07-31,9,31\n2026-08-01,0,\n2026-07-01,0,\n2026-08-02,x,")
+    == "rain.csv line 4: 2026-07-01 is already covered by the reading on line 2"
+}

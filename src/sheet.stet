@@ -13,6 +13,12 @@ pub table Sheet | columns: Str {
   plan          | "date,field,crop"
 }
 
+// A file may leave this column out, and then its cells are empty.
+table optional_column(sheet: Sheet) -> Str? {
+  :rain => "days"
+  else  => none
+}
+
 pub fn Sheet.file_name(self) -> Text { "{@name}.csv" }
 
 pub data InputError { sheet: Sheet, line: Int, message: Text }
@@ -48,6 +54,12 @@ fn Sheet.parse_rows(self, text: Str) -> List<Row> {
   headings: List<Text> = if next_filled(edit reader) { reader.row } else { [] }
   @refuse_numbered_columns(headings, reader.line)
   positions = @find_columns(headings, reader.line)
+  optional_at = if optional_column(self) is some(column) {
+    find_column(headings, column, reader.line)
+  } else {
+    none
+  }
+
   in_order = positions.values().sorted()
   @refuse_hidden_rows(headings, in_order, reader.line)
 
@@ -60,6 +72,10 @@ fn Sheet.parse_rows(self, text: Str) -> List<Row> {
     @refuse_hidden_rows(reader.row, in_order, reader.line)
     var cells = Map<Text, Text>()
     for column, at in positions { cells[column] = unicode.trim(reader.row[at]) }
+    if optional_column(self) is some(column) {
+      cells[column] = if optional_at is some(at) { unicode.trim(reader.row[at]) } else { "" }
+    }
+
     rows.push(Row { sheet: self, line: reader.line, cells })
   }
 
@@ -80,7 +96,7 @@ fn next_filled(edit reader: csv.Reader) -> Bool {
 fn Sheet.refuse_numbered_columns(self, headings: [Text], line: Int) {
   for heading in headings {
     column = without_number(unicode.name_key(heading)) else continue
-    if @columns.split(',').has(column) {
+    if @columns.split(',').has(column) or optional_column(self) == column {
       advice = "{how_to_merge(self, column)}, under \"{column}\", and remove the column"
       fail @error(line, "the column \"{heading}\" wouldn't be checked; {advice}")
     }
@@ -100,28 +116,31 @@ table how_to_merge(sheet: Sheet, column: Str) -> Str {
   :fields  | "soil"         => "list a field's soils with semicolons between them"
   :changes | "from" or "to" => "list a change's fields with semicolons between them"
   :rain    | "mm"           => "keep one reading for each day"
+  :rain    | "days"         => "give each reading one number of days"
   _        | _              => "give each of its values a row of its own"
 }
 
-// Returns the position of each of the sheet's columns.
+// Returns the position of each column that the sheet has to have.
 fn Sheet.find_columns(self, headings: [Text], line: Size) -> Map<Text, Int> {
-  keys = headings.map(heading => unicode.name_key(heading))
   var positions = Map<Text, Int>()
   for column in @columns.split(',') {
-    if keys.count(key => key == column) > 1 {
-      fail csv.ParseError { line, kind: :duplicate_column }
-    }
-
-    positions[column] = keys.find_where(key => key == column)
+    positions[column] = find_column(headings, column, line)
       else fail @error(line, "there's no \"{column}\" column; the first row needs {@columns}")
   }
 
   positions
 }
 
+fn find_column(headings: [Text], column: Str, line: Size) -> Int? {
+  keys = headings.map(heading => unicode.name_key(heading))
+  if keys.count(key => key == column) > 1 { fail csv.ParseError { line, kind: :duplicate_column } }
+
+  keys.find_where(key => key == column)
+}
+
 // Two stray quotes, such as ditto marks among the notes, are valid CSV: all that lies between them
 // is one cell, and the treatments in it would go unchecked. So of a row's lines, only the one that
-// has the first column to be read may have cells enough for a row. `positions` are in order.
+// has the first required column may have cells enough for a row. `positions` has those, in order.
 fn Sheet.refuse_hidden_rows(self, cells: [Text], positions: [Int], line: Int) {
   own_line = cells[..positions[0]].sum(cell => cell.count("\n"))
   for at, text in cells.join(",").lines() {

@@ -93,6 +93,7 @@ test "a numbered column is refused with advice that suits it" {
     (Sheet.fields, "soil#2", `list a field's soils with semicolons between them, under "soil"`),
     (Sheet.changes, "To-2", `list a change's fields with semicolons between them, under "to"`),
     (Sheet.rain, "mm2", `keep one reading for each day, under "mm"`),
+    (Sheet.rain, "Days 2", `give each reading one number of days, under "days"`),
   )
   message = "the column \"{heading}\" wouldn't be checked; {advice}, and remove the column"
   expect headings_error(sheet, "\n{sheet.columns},{heading}\n")
@@ -194,4 +195,22 @@ test "a note or its heading can have several lines in any column" {
   })
 
   expect message_for(lines.join("\n")) == "accepted"
+}
+
+test "rain.csv may have one column of days, or none" {
+  expect Sheet.rain.rows(" Days ,date,mm\n 4 ,2026-07-06,18\n")[0].text("days") == "4"
+  expect Sheet.rain.rows("date,mm\n2026-07-06,18\n")[0].is_blank("days")
+  expect headings_error(:rain, "date,mm,days,DAYS\n")?.message == "two columns have the same name"
+  expect headings_error(:rain, "date,mm,days,days 2\n") is some(refused)
+    and refused.message.starts_with(`the column "days 2" wouldn't be checked`)
+  expect headings_error(:plan, "date,field,crop,days,days,days 2\n") is none
+}
+
+test "a column of days doesn't change which quoted notes are taken for hidden rows" {
+  expect headings_error(:rain, "days,notes,date,mm\n1,\"hail\nwind, rain\",2026-07-06,18\n") is none
+  hiding = each(
+    "notes,date,mm,days\n\",2026-07-01,5\n\",2026-07-06,18,4\n",
+    "days,notes,date,mm\n,\",2026-07-01,5\n4,\",2026-07-06,18\n",
+  )
+  expect headings_error(:rain, hiding) is some(e) and e.message.contains("isn't closed")
 }
