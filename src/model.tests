@@ -27,6 +27,7 @@ pub data World {
   sprays: List<Spray> = [],
   redraws: List<Redraw> = [],
   rain: Map<Date, Int?> = Map(),  // A day with none has a row whose cell is empty.
+  days: Map<Date, Int> = Map(),   // The cells of that column that are filled in.
 }
 
 // What the rain gauge showed on the days of one wait.
@@ -88,15 +89,28 @@ fn World.labels_for(self, product: ProductName, crop: CropName, soil: SoilName) 
   for_crop.filter(at => @labels[at].soils.is_empty() or @labels[at].soils.has(soil))
 }
 
-fn World.read_days(self) -> List<Date> { @rain.filter_map((date, amount) => amount.map(_ => date)) }
+// The days on which the gauge was filling for the reading on this date.
+pub fn World.days_of(self, date: Date) -> List<Date> {
+  if @rain.get(date) is not some(some(_)) { return [] }
+  count = @days.get(date) else 1
+  List.filled_by(count, back => date.plus_days(-back) else panic("it's after 1900"))
+}
+
+pub fn World.read_days(self) -> List<Date> { @rain.keys().flat_map(date => @days_of(date)) }
+
+// Whether the date's reading may hold rain that fell before the spray.
+fn World.is_mixed(self, date: Date, sprayed: Date) -> Bool { @days_of(date).has(sprayed) }
 
 fn World.gauge(self, sprayed: Date, sown: Date) -> Gauge {
-  last_read = @read_days().max()
+  read_days = Set.of(@read_days())
+  last_read = read_days.keys().max()
   var gauge = Gauge {}
   for today in sprayed.through(sown) {
     if today == sprayed or today == sown { continue }
-    if @rain.get(today) is some(some(amount)) {
-      gauge.fallen += amount
+    if read_days.has(today) {
+      if @rain.get(today) is some(some(amount)) and not @is_mixed(today, sprayed) {
+        gauge.fallen += amount
+      }
     } else if last_read is some(last) and today > last {
       gauge.not_yet_recorded += 1
     } else {
@@ -175,16 +189,15 @@ pub data PastYear { start: Date, missing: Int }
 // Lives from the first reading to the last, and begins a year whenever the day comes round.
 pub fn World.past_years(self) -> List<PastYear> {
   unrecorded = @first_unrecorded() else return []
-  first_read = @read_days().min() else return []
+  read_days = Set.of(@read_days())
+  first_read = read_days.keys().min() else return []
   var years = List<(Date, List<Bool>)>()
   for today in first_read.through(unrecorded) {
     if today == unrecorded { break }
     anniversary =
       Date.of(today.year, unrecorded.month, unrecorded.day) else Date.of(today.year, 2, 28)
     if anniversary == today { years.push((today, [])) }
-    if not years.is_empty() {
-      years[years.size - 1].1.push(@rain.get(today) is some(some(_)))
-    }
+    if not years.is_empty() { years[years.size - 1].1.push(read_days.has(today)) }
   }
 
   years
@@ -217,7 +230,7 @@ pub fn World.end_of_wait(self, field: FieldName, crop: CropName, sown: Date, sta
     if not has_rain and replayed >= unrecorded { return none }
     if @rain.get(if today < unrecorded { today } else { replayed }) is some(some(amount)) {
       for edit duty in duties {
-        if today > duty.sprayed { duty.rain -= amount }
+        if today > duty.sprayed and not @is_mixed(today, duty.sprayed) { duty.rain -= amount }
       }
     }
 

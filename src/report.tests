@@ -4,7 +4,7 @@ import time { Date }
 import ./helpers { day }
 import ./model { CropName, Culprit, FieldName, Label, ProductName, Redraw, SoilName, Spray, World }
 import ./records
-import ./sheet { Sheet }
+import ./sheet { InputError, Sheet }
 
 data Planned { date: Date, field: FieldName, crop: CropName }
 
@@ -109,7 +109,25 @@ fn random_farm_with_past(edit rng: Rng) -> (World, List<Planned>) {
   (world, plan)
 }
 
+// Such a farm, where many of the rows have days. No two readings cover the same one.
+fn random_farm_with_totals(edit rng: Rng) -> (World, List<Planned>) {
+  (drawn, plan) = random_farm_with_past(edit rng)
+  var world = drawn, last_read = day("1900-01-01")
+  for date in world.rain.keys().sorted() {
+    is_read = world.rain[date] is not none
+    room = if is_read { time.days_between(last_read, date) } else { 31 }
+    if rng.below(4) > 0 {
+      world.days[date] = min(pick(edit rng, [1, 2, 3, 29, 30, 31, 31]), room)
+    }
+
+    if is_read { last_read = date }
+  }
+
+  (world, plan)
+}
+
 fn as_csv(sheet: Sheet, world: World, plan: [Planned]) -> Text {
+  has_days = sheet == :rain and not world.days.is_empty()
   rows: List<Text> = match sheet {
     :names => ["soil,sand;clay;loam", "crop,canola;lentils;oats", "product,x;y"]
     :fields =>
@@ -122,11 +140,16 @@ fn as_csv(sheet: Sheet, world: World, plan: [Planned]) -> Text {
       "{label.product.name},{crops},{soils},{label.months},{as_mm(label.rain)}"
     })
     :treatments => world.sprays.map(spray => "{spray.date},{spray.field.name},{spray.product.name}")
-    :rain => world.rain.map((date, amount) => "{date},{amount.map(as_mm) else ""}").reversed()
+    :rain => world.rain
+      .map((date, amount) => {
+        days = world.days.get(date).map(count => "{count}") else ""
+        "{date},{amount.map(as_mm) else ""}" + if has_days { ",{days}" } else { "" }
+      })
+      .reversed()
     :plan => plan.map(planned => "{planned.date},{planned.field.name},{planned.crop.name}")
   }
 
-  "{sheet.columns}\n{rows.join("\n")}"
+  "{sheet.columns}{if has_days { ",days" } else { "" }}\n{rows.join("\n")}"
 }
 
 fn listed(fields: [FieldName]) -> Text { fields.map(field => field.name).join(";") }
@@ -300,6 +323,35 @@ test "so does the report with advice" (seed: u64) {
     == expected_report(world, plan, with_advice: true)
 }
 
+test "so do both, when readings cover several days" (seed: u64, with_advice: Bool) {
+  var rng = random.new(seed)
+  (world, plan) = random_farm_with_totals(edit rng)
+  expect real_report(world, plan, with_advice) == expected_report(world, plan, with_advice)
+}
+
+test "days that are all 1 or empty give the same report as no such column" (seed: u64) {
+  var rng = random.new(seed)
+  (world, plan) = random_farm_with_past(edit rng)
+  days = Map.of(world.rain.keys().filter(_ => rng.below(2) == 0), date => (date, 1))
+  expect real_report(World { ..world, days }, plan, with_advice: true)
+    == real_report(world, plan, with_advice: true)
+}
+
+test "records get a report exactly when no day is covered twice" (seed: u64) {
+  var rng = random.new(seed)
+  (drawn, plan) = random_farm_with_totals(edit rng)
+  if drawn.rain.is_empty() { return }
+  var world = drawn
+  world.days[pick(edit rng, world.rain.keys())] = 1 + rng.below(31)
+  read_days = world.read_days()
+  if Set.of(read_days).size == read_days.size {
+    expect real_report(world, plan) == expected_report(world, plan)
+  } else {
+    expect real_report(world, plan) fails InputError { sheet: :rain, message, .. }
+      and message.contains("already")
+  }
+}
+
 test "advice only adds lines" (seed: u64) {
   var rng = random.new(seed)
   (world, plan) = random_farm_with_past(edit rng)
@@ -354,4 +406,21 @@ test "the generated farms with a past reach every kind of advice" {
   expect outlook_sizes == Set.of([0, 1, 2, 3, 4])
   kinds = ["in 0 of", "1 past year,", "from 2028-02-29", "No outlook", "; oats\n", "no other crop"]
   for wanted in kinds { expect seen.contains(wanted) }
+}
+
+test "the generated totals begin before, on and just after the day of a treatment" {
+  var rng = random.new(1), gaps = Set<Int>()
+  for _ in 0..100 {
+    (world, plan) = random_farm_with_totals(edit rng)
+    expect real_report(world, plan, with_advice: true)
+      == expected_report(world, plan, with_advice: true)
+    for date in world.rain.keys() {
+      first = world.days_of(date).min() else continue
+      for spray in world.sprays {
+        if date > max(first, spray.date) { gaps.add(time.days_between(spray.date, first)) }
+      }
+    }
+  }
+
+  expect gaps.has_all(Set.of([-1, 0, 1]))
 }
