@@ -46,6 +46,16 @@ test "$(tail -n 1 out)" = '500 sowings checked: 250 risky, 250 ok.'
 # The last treatment was on 1 July 2026, and 167 mm fell after it.
 test "$(grep -c '^RISKY .* canola in A[0-9]*: needs 61 more days and 33 mm more rain$' out)" = 250
 
+# The same rain, read once a week. The total for 1 to 7 July no longer counts, which loses 6 mm.
+mkdir weekly
+cp ./*.csv weekly
+awk -F '[-,]' 'NR == 1 { print "date,mm,days"; next }
+  { print $1 "-" $2 "-" $3 ($3 % 7 == 0 ? ",7,7" : ",,") }' rain.csv > weekly/rain.csv
+code=0
+"$PROGRAM" weekly > out || code=$?
+test "$code" = 1
+test "$(grep -c '^RISKY .* canola in A[0-9]*: needs 61 more days and 39 mm more rain$' out)" = 250
+
 # Advice for 500 risky sowings, with 44 crops and 520 label rows. It should take several seconds.
 mkdir advice
 cp ./*.csv advice
