@@ -15,6 +15,8 @@ pub type DaysCovered = Int where 1 <= it <= 31
 // All the rain of `days` days, the last of which is `date`.
 pub data Reading { date: Date, rain: DailyRain, days: DaysCovered = 1 }
 
+pub spec fn Reading.covers(self, day: Int) -> Bool { 0 <= @date.day_number() - day < @days }
+
 // The number of the first day that it covers, which may be before the calendar begins.
 pub fn Reading.first_day(self) -> Int { @date.day_number() - @days + 1 }
 
@@ -224,6 +226,26 @@ pub proof fn earlier_rain_never_counts(
 ) {
   require every reading in earlier { reading.date <= treated }
   claim counted_rain(earlier + rest, treated, sown) == counted_rain(rest, treated, sown)
+}
+
+// Nor does a total that covers the day of a treatment, or any day before it.
+pub proof fn total_with_earlier_rain_never_counts(
+  readings: [Reading],
+  at: Int,
+  day: Int,
+  treated: Date,
+  sown: Date,
+) {
+  require 0 <= at < readings.size
+  require readings[at].covers(day) and day <= treated.day_number()
+  claim counted_rain(readings, treated, sown) == counted_rain(readings.without(at), treated, sown)
+}
+
+// Where each reading is for one day, only the dates matter.
+pub proof fn daily_readings_count_by_date(readings: [Reading], treated: Date, sown: Date) {
+  require every reading in readings { reading.days == 1 }
+  claim counted_rain(readings, treated, sown)
+    == readings.sum(reading => if treated < reading.date < sown { reading.rain.units } else { 0 })
 }
 
 // Losing a reading never adds to the rain that's counted.

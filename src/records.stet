@@ -251,6 +251,8 @@ fn parse_daily_rain(text: Str) -> DailyRain? { DailyRain.of(try Millimeters.read
 fn parse_days(text: Str) -> DaysCovered? { DaysCovered.of(try text.to_int()) }
 
 fn read_days(row: Row) -> DaysCovered {
+  claim if succeeds { says_days(row, result) }
+
   if row.is_blank("days") { return 1 }
   parse_days(row.text("days"))
     else fail row.expected("days", "a whole number from 1 to 31, or empty for 1")
@@ -269,12 +271,18 @@ fn cover_days(edit covered: Map<Date, Int>, row: Row, reading: Reading) {
   }
 }
 
+spec fn says_days(row: Row, days: Int) -> Bool {
+  if not row.is_filled("days") { return days == 1 }
+  any cell: Text { row.holds("days", cell) and cell.to_int() is some(count) and count == days }
+}
+
 spec fn says(row: Row, reading: Reading) -> Bool {
   row.is_filled("mm")
     and (any cell: Text { row.holds("date", cell) and Date.read(cell) == reading.date })
     and any cell: Text {
       row.holds("mm", cell) and Millimeters.read(cell) is some(amount) and amount == reading.rain
     }
+    and says_days(row, reading.days)
 }
 
 // Each reading is what some row's cells say, so an empty cell or a missing row gives none. And no
