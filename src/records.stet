@@ -89,7 +89,7 @@ pub fn load<E>(text_of: fn(Sheet) -> Text fails E | InputError) -> Records {
         :labels => result.farm.labels.size == rows.size
         :treatments => result.farm.treatments.size == rows.size
         :plan => result.plan.size == rows.size
-        :rain => are_read_from(result.farm.rain.readings, rows)
+        :rain => are_read_from(result.farm.rain.readings, rows) and share_no_day(rows)
         :names | :fields => true
       }
     }
@@ -260,7 +260,25 @@ fn read_days(row: Row) -> DaysCovered {
 
 // Enters the row's line under each day that its reading covers, unless another reading has one.
 fn cover_days(edit covered: Map<Date, Int>, row: Row, reading: Reading) {
+  claim if succeeds {
+    every date: Date {
+      if reading.covers(date.day_number()) {
+        covered.has(date) and not (old covered).has(date)
+      } else {
+        covered.has(date) == (old covered).has(date)
+      }
+    }
+  }
+
   for back in 0..reading.days {
+    invariant every day: Date {
+      if 0 <= time.days_between(day, reading.date) < back {
+        covered.has(day) and not (old covered).has(day)
+      } else {
+        covered.has(day) == (old covered).has(day)
+      }
+    }
+
     // Two readings that share a day before the calendar's first share that one too.
     date = reading.date.plus_days(-back) else break
     if covered.get(date) is some(line) {
@@ -273,7 +291,9 @@ fn cover_days(edit covered: Map<Date, Int>, row: Row, reading: Reading) {
 
 spec fn says_days(row: Row, days: Int) -> Bool {
   if not row.is_filled("days") { return days == 1 }
-  any cell: Text { row.holds("days", cell) and cell.to_int() is some(count) and count == days }
+  any cell: Text {
+    row.holds("days", cell) and cell.to_int() is some(count) and count == days
+  }
 }
 
 spec fn says(row: Row, reading: Reading) -> Bool {
@@ -293,8 +313,20 @@ spec fn are_read_from(readings: [Reading], rows: [Row]) -> Bool {
   }
 }
 
+spec fn covers(row: Row, date: Date) -> Bool {
+  any reading: Reading { says(row, reading) and reading.covers(date.day_number()) }
+}
+
+spec fn share_no_day(rows: [Row]) -> Bool {
+  every i in 0..rows.size {
+    every j in 0..i {
+      every date: Date { not (covers(rows[i], date) and covers(rows[j], date)) }
+    }
+  }
+}
+
 fn read_rain(rows: [Row]) -> RainRecord {
-  claim if succeeds { are_read_from(result.readings, rows) }
+  claim if succeeds { are_read_from(result.readings, rows) and share_no_day(rows) }
 
   var lines = Map<Date, Int>(), covered = Map<Date, Int>(), readings = List<Reading>()
   for at, row in rows {
@@ -303,6 +335,12 @@ fn read_rain(rows: [Row]) -> RainRecord {
     }
 
     invariant readings.size == rows[..at].count(done => done.is_filled("mm"))
+    invariant share_no_day(rows[..at])
+    invariant every done in rows[..at] {
+      every day: Date {
+        if covers(done, day) { covered.has(day) }
+      }
+    }
 
     date = row.date()
     if lines.get(date) is some(line) { fail row.error("{date} is already on line {line}") }
@@ -314,6 +352,10 @@ fn read_rain(rows: [Row]) -> RainRecord {
       "0 to 998.999 with up to 3 decimal places, or empty if it's missing",
     )
     reading = Reading { date, rain: amount, days }
+    prove every said: Reading {
+      if says(row, said) { said == reading }
+    }
+
     cover_days(edit covered, row, reading)
     readings.push(reading)
   }
