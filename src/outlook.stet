@@ -84,6 +84,12 @@ fn rain_date(record: RainRecord, year: Date, treated: Date, needed: Millimeters)
     moved + try record.first_day_with(rest, laid_from)
   }
 
+  // No rain counts by the day of the treatment, so the number isn't before the calendar begins.
+  prove number > treated.day_number() by {
+    prove counted_rain(record.readings, treated, treated) == 0
+    prove laid_rain(record.readings, year, treated, treated) == 0
+  }
+
   Date.from_day_number(try DayNumber.of(number))
 }
 
