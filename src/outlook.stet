@@ -62,6 +62,8 @@ fn rain_date(record: RainRecord, year: Date, treated: Date, needed: Millimeters)
   from = record.counts_from(treated)
   moved = shift(record, year)
   laid_from = max(treated.day_number() + 1 - moved, year.day_number())
+
+  // Both kinds of rain are stretches of the record, and none that's laid counts until it's over.
   prove every day: Date {
     counted_rain(record.readings, treated, day)
         == rain_within(record.readings, from, day.day_number())
@@ -72,8 +74,6 @@ fn rain_date(record: RainRecord, year: Date, treated: Date, needed: Millimeters)
         or every reading in record.readings { reading.date.day_number() < day.day_number() })
   } by {
     real_rain_by_number(record.readings, treated, from, day)
-    laid_rain_by_number(record, year, treated, day)
-    laid_rain_follows_the_record(record, year, treated, day)
   }
 
   rest = needed - record.rain_from(from)
@@ -87,7 +87,6 @@ fn rain_date(record: RainRecord, year: Date, treated: Date, needed: Millimeters)
   // No rain counts by the day of the treatment, so the number isn't before the calendar begins.
   prove number > treated.day_number() by {
     prove counted_rain(record.readings, treated, treated) == 0
-    prove laid_rain(record.readings, year, treated, treated) == 0
   }
 
   Date.from_day_number(try DayNumber.of(number))

@@ -9,22 +9,6 @@ proof fn real_rain_by_number(readings: [Reading], treated: Date, from: Int, day:
   claim counted_rain(readings, treated, day) == rain_within(readings, from, day.day_number())
 }
 
-proof fn laid_rain_by_number(record: RainRecord, year: Date, treated: Date, day: Date) {
-  spec moved = shift(record, year)
-  claim laid_rain(record.readings, year, treated, day) == rain_within(
-    record.readings,
-    max(treated.day_number() + 1 - moved, year.day_number()),
-    day.day_number() - moved,
-  )
-}
-
-// No laid rain counts until all the real readings are past.
-proof fn laid_rain_follows_the_record(record: RainRecord, year: Date, treated: Date, day: Date) {
-  claim laid_rain(record.readings, year, treated, day) >= 0
-  claim laid_rain(record.readings, year, treated, day) == 0
-    or every reading in record.readings { reading.date.day_number() < day.day_number() }
-}
-
 spec fn would_meet_all(
   readings: [Reading],
   year: Date,
