@@ -103,7 +103,7 @@ as "CSV UTF-8".
 | changes.csv | `date,from,to` | Splits, joins and new names. The `from` fields end that day and the `to` fields begin. Put a name on both sides if it stays in use, as in `2026-03-01,North; Strip,North`. |
 | labels.csv | `product,crop,soil,months,rain_mm` | The waiting conditions, with 0 for no wait. The soil may be `any`, and the crop may be `other`, for crops that none of the product's rows name. Every row that applies must be met. |
 | treatments.csv | `date,field,product` | A row for each product applied, under the field's name at the time. |
-| rain.csv | `date,mm` | Daily readings. For a missing one, leave out the row or leave `mm` empty. |
+| rain.csv | `date,mm`, and optionally `days` | Gauge readings, each for one day unless `days` says more. For a missing one, leave out the row or leave `mm` empty. |
 | plan.csv | `date,field,crop` | The sowings to check. |
 
 Write dates like 2026-06-30. Separate several names in a cell with semicolons, except that a
@@ -111,12 +111,28 @@ treatment, a sowing and a label's product take one name. Rain counts from the da
 to the day before the sowing. If no label row covers a product, crop and soil, the sowing is risky.
 
 rain.csv is for measured rain only. The program never looks at today's date, so a forecast would
-count as rain that fell. Each reading is taken as that day's rain alone, also after a gap, so leave
-`mm` empty if the gauge held rain from before a treatment.
+count as rain that fell. Without `days`, a reading is taken as that day's rain alone, also after a
+gap. So if the gauge went on filling while you were away, say how many days the reading covers,
+ending on its date. This is 5 mm on 2 July, and 18 mm in all for 3 to 6 July:
+
+```text
+date,mm,days
+2026-07-02,5,
+2026-07-06,18,4
+```
+
+- `days` is a whole number from 1 to 31, and an empty cell means 1.
+- The days that a total covers aren't missing readings. Its other days may have rows with an empty
+  `mm`, but two readings that cover the same day are refused, even with 0 mm.
+- A total counts as rain on its date, so one that's read on the sowing day doesn't help that sowing.
+  In the outlook's past years, its other days are readings of 0.
+- **A total doesn't count toward a treatment on one of its own days,** since its rain may have
+  fallen before that treatment. It still counts toward earlier ones. To lose the least, read the
+  gauge at the end of a day on which you spray.
 
 A heading that's one of its file's own columns followed by a whole number, such as `Product 2`,
-`crop_2` or `soil#2`, is refused. Other extra columns, such as `product rate`, are ignored, so **a
-product under any other heading isn't checked.** Give each product of a tank mix its own row.
+`crop_2`, `soil#2` or `days 2`, is refused. Other extra columns, such as `product rate`, are ignored,
+so **a product under any other heading isn't checked.** Give each product of a tank mix its own row.
 
 ## What's proved, and what's tested
 The proofs start from the names, dates and numbers that were read from the cells, and hold for any
@@ -124,9 +140,13 @@ records that are accepted.
 
 **Rain**
 - Each reading comes from a row of rain.csv whose `mm` is filled in, and there's one for each such
-  row.
-- The rain that's counted is exactly the sum of the readings between the treatment and the sowing.
-  Earlier rain changes nothing, no day counts twice, and losing a reading never adds rain.
+  row. It has that row's `days`, or 1 if the cell is empty.
+- Records in which two readings cover the same day are never loaded.
+- The rain that's counted is exactly the sum of the readings whose days all lie between the
+  treatment and the sowing. Earlier rain changes nothing, even as part of a total. No day counts
+  twice, and losing a reading never adds rain.
+- If every reading is for one day, the rain that's counted goes by their dates alone. That a `days`
+  column of ones and empty cells leaves the whole report the same is only tested.
 
 **Ground**
 - A row of changes.csv gives each of its `to` fields all of its `from` fields as parts, and no
@@ -159,8 +179,9 @@ records that are accepted.
 - The days and millimeters after "needs" meet every row that applies to the planned date, and no
   fewer would. Writing the millimeters as a decimal is only tested.
 - If you wait those days and record that much more rain, a sowing on the same ground passes, unless
-  its entry says that a label condition is missing or that you have to check again. That covers rain
-  dated after both the last reading and the ground's last treatment, and before the new sowing day.
+  its entry says that a label condition is missing or that you have to check again. That covers
+  readings whose days are all after both the last reading and the ground's last treatment, and
+  before the new sowing day.
 
 **Advice**
 - Advice is only added under a risky sowing, ahead of any "check again" line, and after the totals.
@@ -170,8 +191,8 @@ records that are accepted.
 - The date that's found for a past year is the first, from the planned one on, on which real and
   laid rain and the months meet every row that applies to the planned sowing. If no date is found,
   none would. Each outlook date's count is exactly the years whose wait is over by then.
-- If that year's rain came again as it was laid, and you recorded it, the sowing would pass on that
-  date and no sooner, unless a label condition is missing or you have to check again.
+- If that year's rain came again as it was laid, and you recorded it daily, the sowing would pass on
+  that date and no sooner, unless a label condition is missing or you have to check again.
 - The rest is only tested: finding the past years and their missing readings, which sowings are due
   an outlook, choosing the dates for half, nine in ten and all, and printing the advice.
 
@@ -184,9 +205,9 @@ records that are accepted.
 - That the command passes the loaded records to the printing step, and exits with its code.
 
 Tests compare the whole report, with and without advice, with a separate day-by-day model on
-generated farms. Another runs 500 fields with 60,000 treatments and a century of rain, which takes a
-second or two, or under ten with advice on 500 risky sowings and 44 crops. One more times farms
-whose boundaries keep moving.
+generated farms, some with readings for several days. Another runs 500 fields with 60,000 treatments
+and a century of rain, which takes a second or two, or under ten with advice on 500 risky sowings
+and 44 crops. One more times farms whose boundaries keep moving.
 
 The proofs are about runs that finish. Arithmetic and lookups that aren't proved safe are checked at
 run time. Nothing can check that a label or a date was copied correctly.
