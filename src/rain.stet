@@ -76,8 +76,9 @@ fn RainRecord.position_after(self, treated: Date) -> Int {
   }
 
   next = @readings.partition_point(reading => reading.date <= treated)
-  began_sooner =
-    @readings.get(next) is some(reading) and reading.first_day() <= treated.day_number()
+  began_sooner = @readings.get(next) is some(reading)
+    and reading.days > 1
+    and reading.first_day() <= treated.day_number()
   if began_sooner { next + 1 } else { next }
 }
 

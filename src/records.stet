@@ -253,7 +253,7 @@ fn parse_days(text: Str) -> DaysCovered? { DaysCovered.of(try text.to_int()) }
 fn read_days(row: Row) -> DaysCovered {
   claim if succeeds { says_days(row, result) }
 
-  if row.is_blank("days") { return 1 }
+  if not row.has_column("days") or row.is_blank("days") { return 1 }
   parse_days(row.text("days"))
     else fail row.expected("days", "a whole number from 1 to 31, or empty for 1")
 }

@@ -13,7 +13,7 @@ pub table Sheet | columns: Str {
   plan          | "date,field,crop"
 }
 
-// A file may leave this column out, and then its cells are empty.
+// A file may leave this column out.
 table optional_column(sheet: Sheet) -> Str? {
   :rain => "days"
   else  => none
@@ -27,7 +27,7 @@ pub InputError is Shown {
   fn text(self) -> Text { "{@sheet.file_name()} line {@line}: {@message}" }
 }
 
-// `cells` has each of the sheet's columns, without the spaces around its text.
+// `cells` has each of the sheet's columns that the file has, without the spaces around its text.
 pub type Row { sheet: Sheet, pub readonly line: Int, cells: Map<Text, Text> }
 
 fn Sheet.error(self, line: Int, message: Str) -> InputError {
@@ -53,14 +53,13 @@ fn Sheet.parse_rows(self, text: Str) -> List<Row> {
   var reader = csv.reader(text, ',')
   headings: List<Text> = if next_filled(edit reader) { reader.row } else { [] }
   @refuse_numbered_columns(headings, reader.line)
-  positions = @find_columns(headings, reader.line)
-  optional_at = if optional_column(self) is some(column) {
-    find_column(headings, column, reader.line)
-  } else {
-    none
+  var positions = @find_columns(headings, reader.line)
+  in_order = positions.values().sorted()
+  if optional_column(self) is some(column)
+      and find_column(headings, column, reader.line) is some(at) {
+    positions[column] = at
   }
 
-  in_order = positions.values().sorted()
   @refuse_hidden_rows(headings, in_order, reader.line)
 
   var rows = List<Row>()
@@ -72,10 +71,6 @@ fn Sheet.parse_rows(self, text: Str) -> List<Row> {
     @refuse_hidden_rows(reader.row, in_order, reader.line)
     var cells = Map<Text, Text>()
     for column, at in positions { cells[column] = unicode.trim(reader.row[at]) }
-    if optional_column(self) is some(column) {
-      cells[column] = if optional_at is some(at) { unicode.trim(reader.row[at]) } else { "" }
-    }
-
     rows.push(Row { sheet: self, line: reader.line, cells })
   }
 
@@ -164,6 +159,7 @@ pub spec fn Row.holds(self, column: Str, text: Str) -> Bool {
   @cells.get(column) is some(cell) and cell == text
 }
 
+pub fn Row.has_column(self, column: Str) -> Bool { @cells.has(column) }
 pub fn Row.is_blank(self, column: Str) -> Bool { @cells[column].is_empty() }
 
 pub fn Row.text(self, column: Str) -> Text {

@@ -199,7 +199,7 @@ test "a note or its heading can have several lines in any column" {
 
 test "rain.csv may have one column of days, or none" {
   expect Sheet.rain.rows(" Days ,date,mm\n 4 ,2026-07-06,18\n")[0].text("days") == "4"
-  expect Sheet.rain.rows("date,mm\n2026-07-06,18\n")[0].is_blank("days")
+  expect not Sheet.rain.rows("date,mm\n2026-07-06,18\n")[0].has_column("days")
   expect headings_error(:rain, "date,mm,days,DAYS\n")?.message == "two columns have the same name"
   expect headings_error(:rain, "date,mm,days,days 2\n") is some(refused)
     and refused.message.starts_with(`the column "days 2" wouldn't be checked`)
