@@ -129,28 +129,32 @@ date,mm,days
 - **A total doesn't count toward a treatment on one of its own days,** since its rain may have
   fallen before that treatment. It still counts toward earlier ones. To lose the least, read the
   gauge at the end of a day on which you spray.
+- If the gauge filled for more than 31 days, and you sprayed in that time, leave `mm` empty.
 
 A heading that's one of its file's own columns followed by a whole number, such as `Product 2`,
-`crop_2`, `soil#2` or `days 2`, is refused. Other extra columns, such as `product rate`, are ignored,
-so **a product under any other heading isn't checked.** Give each product of a tank mix its own row.
+`crop_2`, `soil#2` or `days 2`, is refused, if only spaces, `_`, `-` or `#` come between them. Other
+extra columns, such as `product rate` or `Product (2)`, are ignored, so **a product under any other
+heading isn't checked.** Give each product of a tank mix its own row.
 
 ## What's proved, and what's tested
-The proofs start from the names, dates and numbers that were read from the cells, and hold for any
-records that are accepted.
+The proofs hold for any records that are accepted, but they start from the rows and cells as they
+were read. **Reading the files is only tested,** so no proof would notice a row or a column that was
+passed over. A misspelled `days` heading makes every total one day's rain, and stray quotes can hide
+a row that has too few cells ([REVIEWS.md](REVIEWS.md)).
 
 **Rain**
 - Each reading comes from a row of rain.csv whose `mm` is filled in, and there's one for each such
   row. It has that row's `days`, or 1 if the cell is empty.
-- Records in which two readings cover the same day are never loaded.
-- The rain that's counted is exactly the sum of the readings whose days all lie between the
-  treatment and the sowing. Earlier rain changes nothing, even as part of a total. No day counts
+- Records in which two readings cover the same day are never accepted.
+- The rain that's counted is exactly the sum of the readings whose days are all after the treatment
+  and before the sowing. So a total that covers the day of either gives nothing. No day counts
   twice, and losing a reading never adds rain.
 - If every reading is for one day, the rain that's counted goes by their dates alone. That a `days`
   column of ones and empty cells leaves the whole report the same is only tested.
 
 **Ground**
-- A row of changes.csv gives each of its `to` fields all of its `from` fields as parts, and no
-  others. What a name means changes only by such a row, and no two names mean the same field.
+- A row of changes.csv makes each of its `to` fields from all of its `from` fields, and no others.
+  Only such a row changes which ground a name means, and no two names mean the same field.
 - Each treatment and each sowing lands on the field that its name meant on its day. A treatment on
   the day of a change lands on what the name meant both before and after it.
 - Whatever chain of splits, joins and new names brings treated ground into a field, a sowing there
@@ -160,49 +164,54 @@ records that are accepted.
 **Verdicts**
 - A label row applies exactly when its product, crop and soil match, where `any` is every soil and
   `other` is every crop that none of the product's rows name.
-- A sowing passes exactly when, for each treatment on its ground and each soil of the treated
-  ground, some row applies and all those that apply are met. So a treated field never passes if the
-  product has no label rows at all.
+- A sowing is checked against each treatment on its ground, up to and including the sowing day. It
+  passes exactly when each has a label row for that crop on every soil of the treated ground, and
+  all the rows that apply are met. So it never passes after a product that has no label rows at all.
 - The check finds exactly the treatments responsible. For each, it finds exactly the unmet rows,
   with their days and millimeters, and the soils that have no row. Printing those lines is only
   tested.
 
 **The report**
 - Each sowing gets one entry, in the plan's order. It begins with "ok" if the sowing passes, and
-  otherwise with "RISKY". That report is all that the printing step writes, and the step's exit code
-  is 0 if every sowing passes, and otherwise 1.
+  otherwise with "RISKY". Once the report is printed, the exit code is 0 if every sowing passes, and
+  otherwise 1.
 - An "ok" stands alone exactly when no later treatment names its field, and no later change has it
   under `from`. The totals and the exit code go only by which sowings pass, so a "not counted" line
   can't alter them.
-- The records that are found for those lines are exactly the field's next change, and its later
+- The records found for the "not counted" lines are exactly the field's next change, and its later
   treatments up to and including that day, in order. Printing a line for each is only tested.
 - The days and millimeters after "needs" meet every row that applies to the planned date, and no
   fewer would. Writing the millimeters as a decimal is only tested.
 - If you wait those days and record that much more rain, a sowing on the same ground passes, unless
-  its entry says that a label condition is missing or that you have to check again. That covers
-  readings whose days are all after both the last reading and the ground's last treatment, and
-  before the new sowing day.
+  its entry says that a label condition is missing or that you have to check again. The new readings
+  must begin after your last reading and the ground's last treatment, and end before the new sowing
+  day.
 
 **Advice**
 - Advice is only added under a risky sowing, ahead of any "check again" line, and after the totals.
   The rest of the report and the exit code are the same without it.
 - The crops that are found are exactly those of the farm's that would pass in that field on that
   date, in order. Taking the farm's crops from names.csv is only tested.
-- The date that's found for a past year is the first, from the planned one on, on which real and
-  laid rain and the months meet every row that applies to the planned sowing. If no date is found,
-  none would. Each outlook date's count is exactly the years whose wait is over by then.
-- If that year's rain came again as it was laid, and you recorded it daily, the sowing would pass on
-  that date and no sooner, unless a label condition is missing or you have to check again.
+- Each outlook line counts exactly the past years in which the wait would be over by its date. That
+  means every row that applies to the planned sowing is met, by the months and by your readings
+  followed by that year's rain.
+- If that year's rain came again on the same days, and you recorded it daily, the sowing would pass
+  once that wait is over and no sooner, unless a label condition is missing or you have to check
+  again.
+- Both of those take a past total as if it all fell on its date. So **totals can make the outlook
+  too hopeful,** by counting rain that would really fall before a treatment.
 - The rest is only tested: finding the past years and their missing readings, which sowings are due
   an outlook, choosing the dates for half, nine in ten and all, and printing the advice.
 
 **Only tested**
 - Splitting the files into rows and cells, reading the cells, and matching names to names.csv, which
-  is what catches a misspelling. It's proved that loading makes as many changes, labels, treatments
-  and sowings as it finds rows, and that each change, treatment and sowing is dated 1900 to 2099.
+  is what catches a misspelling. Two parts of this are proved: there are as many changes, labels,
+  treatments and sowings as rows were found, and each change, treatment and sowing is dated in the
+  years 1900 to 2099.
 - That a numbered column is refused, that good records are accepted, and the messages for bad ones.
 - The counts of readings that are missing or not yet recorded, and the wording of the totals.
-- That the command passes the loaded records to the printing step, and exits with its code.
+- The command's few outer lines, which hand the records to the proved report and pass on its exit
+  code.
 
 Tests compare the whole report, with and without advice, with a separate day-by-day model on
 generated farms, some with readings for several days. Another runs 500 fields with 60,000 treatments
