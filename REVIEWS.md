@@ -62,3 +62,71 @@ These can mislead, but pass nothing:
   twice, links, and odd folder names and arguments.
 - 500 fields, 60,000 treatments and a century of rain, with advice: 2 s for 500 sowings, 9 s with
   9,300 label rows, and 17 s for 5,000 sowings.
+
+## 2027-01-08, a second review, at 864324f
+One bug, which is slowness. No wrong verdict came from well-formed records. The code hasn't changed,
+so the bug above is still open.
+
+### Bug: redrawn fields and a label row for each crop take minutes
+This is the first farm of test/redrawn.sh, 80 strips that are laid out anew each year, but with 3
+soils, 40 products and 44 crops, and a label row for each. Run it in an empty folder.
+
+    awk 'BEGIN {
+      print "kind,name\nsoil,S0;S1;S2" > "names.csv"; print "date,mm" > "rain.csv"
+      print "product,crop,soil,months,rain_mm" > "labels.csv"; print "field,soil" > "fields.csv"
+      print "date,field,product" > "treatments.csv"; print "date,field,crop" > "plan.csv"
+      for (c = 0; c < 44; c++) print "crop,C" c > "names.csv"
+      for (p = 0; p < 40; p++) {
+        print "product,P" p > "names.csv"
+        for (c = 0; c < 44; c++)
+          for (s = 0; s < 3; s++) print "P" p ",C" c ",S" s ",12,0" > "labels.csv"
+      }
+      for (f = 0; f < 80; f++) {
+        all = all (f ? ";" : "") "F" f
+        print "F" f ",S" f % 3 > "fields.csv"; print "2027-05-01,F" f ",C" f % 44 > "plan.csv"
+        for (y = 1997; y <= 2026; y++)
+          for (m = 4; m <= 7; m++) print y "-0" m "-01,F" f ",P" (f + y + m) % 40 > "treatments.csv"
+      }
+      print "date,from,to" > "changes.csv"
+      for (y = 1997; y <= 2026; y++) print y "-01-01," all "," all > "changes.csv"
+    }'
+
+- **The right answer** is a report in seconds. There are only 80 sowings and 9,600 treatments, and
+  the ticket on advice asks for seconds with 500 risky sowings. With each label written as the one
+  row `other,any,12,0`, the same verdicts and needs take 1.3 s, or 3 s with `--advice`.
+- **The program** takes about a minute, or two with `--advice`, and prints nothing until it's done.
+  The report is right. With one row for each crop on `any` soil, it takes 17 s, or 45 s.
+- It takes a large farm or a trial station. 500 fields whose fences move each year, with 1,800 label
+  rows and a century of rain, took 40 s, or 92 s with advice. 30 strips over 10 years took 6 s with
+  advice.
+
+### For the owner to decide
+These follow README.md or NOTES.md, or aren't ruled out by them. Each was run on the example farm,
+with the plan `2027-04-20,Home Block,canola`. The first four give a bare "ok".
+
+1. **A part that's left out of a join loses its treatments.** With `2026-12-15,House,Home Block`,
+   nothing says that Creek was treated and is in no sowing. Should the report list such fields?
+2. **A group of crops is taken for one more crop.** If a label says `oilseeds`, the refusal says
+   that names.csv lacks it. Once it's added there, canola falls under the label's `other` row. The
+   same goes for a pasted `canola` with a zero-width space, which looks just like the real one.
+3. **A wait in any other column of labels.csv is ignored,** as with 0 under `months` and 400 under
+   `days`. That's an easy slip now that rain.csv has a `days` column.
+4. **Odd line ends can hide a treatment,** if there's a column of notes: a lone CR between two ditto
+   marks, a file whose lines all end in U+0085 or U+2028, or a first row that's appended to headings
+   with no line end. A spreadsheet is unlikely to write any of these.
+5. **A good note is refused if another cell has a comma.** Under `date,notes,field,product,weeds`,
+   a two-line note with no commas, in a row whose weeds are `"radish, ryegrass"`, gets "a quote here
+   isn't closed until a later row". That's untrue, though putting the note on one line does help.
+6. **With no readings at all, days to come are called missing:** "312 readings missing", up to the
+   sowing. After any one reading, the later days are "not yet recorded".
+
+### What was tried
+- 5,000 generated farms against a new model that follows each piece of ground, with three soils,
+  `any` and `other`, missing labels, reused names, records on the day of a change, and names in
+  mixed case and scripts. The verdicts, needs, treatments responsible, other crops, "check again"
+  and "not counted" lines all agreed.
+- 40,000 files with stray quotes in up to three columns of notes, in any order, and no cell left
+  out. None lost a row.
+- 20,000 damaged copies of a small farm. Nothing panicked, and each refusal gave a line.
+- A closed output, a linked folder, a folder or a pipe in place of a file, and the report written
+  over one of its own inputs.
