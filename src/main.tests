@@ -647,6 +647,25 @@ test "a tank mix's second product isn't passed over" with scenarios {
   })
 }
 
+test "two ditto marks don't hide the treatment between them" with scenarios {
+  with_example(() => {
+    write_file(
+      "treatments.csv",
+      """
+        date,field,product,rate,notes
+        2026-02-10,Ridge,Quickfade,2,"
+        2026-06-11,Creek,Lingerol,"
+
+        """,
+    )
+    expect check_plan("2027-04-20,Home Block,canola") == CommandResult {
+      exit_code: 2,
+      stderr: "too-soon-to-sow: treatments.csv line 2: a cell in this row holds a line break; "
+        + "keep each cell on one line, and remove any stray quotes, such as ditto marks\n",
+    }
+  })
+}
+
 test "a file that isn't UTF-8 is refused with its line, and how to save it" with scenarios {
   with_example(() => {
     start = "date,field,product,notes\n2026-06-11,Creek,Lingerol,\n2026-06-11,House,Lingerol,25"
