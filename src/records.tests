@@ -11,6 +11,15 @@ fn refusal(changed: Sheet, rows: Str) -> Text {
   "accepted"
 }
 
+// Loads the example farm with other text in place of one sheet's.
+fn refusal_of_file(changed: Sheet, text: Str) -> Text {
+  _ = load(each => if each == changed { text } else { example_text(each.file_name()) }) catch e {
+    return "{e}"
+  }
+
+  "accepted"
+}
+
 test "names match whatever their case, and keep their declared spelling" {
   sowing = load_with(:plan, "2027-05-01, home block ,WHEAT").plan[4]
   expect sowing.field == "Home Block" and sowing.crop == "wheat"
@@ -42,11 +51,7 @@ fn refusal_of_column(edit rng: Rng, changed: Sheet, heading: Str) -> Text {
     text += cells.join(",") + "\n"
   }
 
-  _ = load(each => if each == changed { text } else { example_text(each.file_name()) }) catch e {
-    return "{e}"
-  }
-
-  "accepted"
+  refusal_of_file(changed, text)
 }
 
 // One of the sheet's columns in any mix of cases, and then what may stand before a number.
@@ -91,6 +96,33 @@ test "a column that only resembles a numbered copy is ignored" (seed: u64) {
     ]
     heading = headings[rng.below(headings.size)]
     expect refusal_of_column(edit rng, sheet, heading) == "accepted"
+  }
+}
+
+test "a line break in any cell or heading is refused, with the line of its row" (seed: u64) {
+  var rng = random.new(seed)
+  line_break = each("\n", "\r\n", "\r", "\u{85}", "\u{2028}", "\u{2029}")
+  for sheet in Sheet.all {
+    // The example's first rows, with a column of notes and an empty row among them.
+    notes_at = rng.below(sheet.columns.count(",") + 2)
+    var grid = List<List<Text>>()
+    for at, line in example_text(sheet.file_name()).lines()[..3] {
+      grid.push(line.split(',').map(cell => Text(cell)))
+      grid[at].insert(notes_at, if at == 0 { "notes" } else { ["", `"wet, cold"`][rng.below(2)] })
+    }
+
+    grid.insert(rng.below(4), List.filled(1 + rng.below(7), ""))
+    row = rng.below(grid.size)
+    column = rng.below(grid[row].size)
+    var cell = grid[row][column].replace(`"`, "")
+    cell.insert([0, cell.size / 2, cell.size][rng.below(3)], line_break)
+
+    // Without quotes, an LF would just end the row.
+    is_quoted = line_break.has('\n') or rng.below(2) == 0
+    grid[row][column] = if is_quoted { "\"{cell}\"" } else { cell }
+    text = grid.map(cells => cells.join(",")).join("\r\n")
+    expect refusal_of_file(sheet, text)
+      .starts_with("{sheet.file_name()} line {row + 1}: a cell in this row holds a line break")
   }
 }
 

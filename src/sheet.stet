@@ -44,8 +44,22 @@ pub fn Sheet.decode(self, contents: [u8]) -> Text {
   contents.utf8() else panic("no byte is invalid")
 }
 
+const line_breaks: [Str] = ["\n", "\r", "\u{85}", "\u{2028}", "\u{2029}"]
+
+// Whether no cell of this CSV holds one, by the library's own definition of its rows and cells.
+spec fn has_no_line_break(text: [u8]) -> Bool {
+  every cells in csv.table_of(text, ',') {
+    every cell in cells {
+      every line_break in line_breaks { not cell.contains(line_break) }
+    }
+  }
+}
+
 // Columns may be in any order, and others, such as a column of notes, are ignored.
 pub fn Sheet.rows(self, text: Str) -> List<Row> {
+  // Whatever a cell is for, it lies on one line, so no row can be hidden inside it.
+  claim if succeeds { has_no_line_break(csv.without_bom(text, true)) }
+
   @parse_rows(text) catch csv.ParseError(e) { fail @error(e.line, "{e.kind.message()}") }
 }
 

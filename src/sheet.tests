@@ -181,6 +181,21 @@ test "whatever quotes are in the notes, every row is read or the sheet is refuse
     == ["2026-03-01 A B", "2026-04-01 C D"]
 }
 
+test "however short its rows are, each line is read as a row or the sheet is refused" {
+  notes = ["dry", `"`, `"calm`, `4"`, `"calm, dry"`]
+  var text = "date,from,to,rate,by,notes\n"
+  for start in ["2026-03-01,A,B", "2026-04-01,C,D"] {
+    text += start + ",x".repeat(each(0..=2)) + ",{notes[each(0..notes.size)]}\n"
+  }
+
+  rows = Sheet.changes.rows(text) catch _ {
+    expect text.count(",x") < 4 or text.lines().any(line => line.count(`"`) == 1)
+    return
+  }
+
+  expect rows.map(row => (row.line, row.text("from"))) == [(2, "A"), (3, "C")]
+}
+
 test "a note can have several lines" {
   note = each("sold\nin spring", "fence moved,\nby us, in spring", "a, b, c, d")
   expect message_for("date,from,to,notes\n2026-03-01,A,B,\"{note}\"\n") == "accepted"
