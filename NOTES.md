@@ -24,8 +24,8 @@
     date, and no sooner. For rules 1 and 2, laid rain is new rain on the day that it's laid on.
 13. A crop is offered exactly when planning it there on that date would give "ok".
 14. Records in which two readings cover the same day never get a report.
-15. Records without a `days` column, or with only 1 or nothing in it, give the report that they gave
-    before there was such a column.
+15. A `days` column of ones and empty cells gives the same report as none.
+16. Records with a line break inside a cell or heading never get a report.
 
 ## Other rules
 - A sown field's next change is the earliest one after the sowing that has the field under `from`.
@@ -65,13 +65,12 @@
 - Rain has at most three decimal places, months are whole, and a date can be in rain.csv only once.
 - Names and column headings match whatever their case. Rows and columns may be in any order, and
   empty rows are ignored. Files are UTF-8, with commas between cells.
-- In a numbered heading, any white space counts as a space, even a line break inside the cell, and
-  the digits may be of any script.
+- In a numbered heading, any white space but a line break counts as a space, and the digits may be
+  of any script.
 - A file that isn't UTF-8 is refused with the line of its first bad byte, and the advice to save it
   as "CSV UTF-8". A line ends at LF or CR LF.
-- A quoted cell or heading may have several lines, but it's refused if a line that it adds to the
-  file has commas enough for a row. Otherwise two ditto marks (") in a column of notes would
-  hide the rows between them.
+- A line break is refused even in a row that's otherwise empty, and so is a CR with no LF after it,
+  outside quotes.
 - The first mistake in the records stops the run, with its file and line, and no sowing is judged.
 - The report follows the order of plan.csv. An empty plan is reported as such, and exits with 0.
 

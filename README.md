@@ -110,6 +110,10 @@ Write dates like 2026-06-30. Separate several names in a cell with semicolons, e
 treatment, a sowing and a label's product take one name. Rain counts from the day after a treatment
 to the day before the sowing. If no label row covers a product, crop and soil, the sowing is risky.
 
+**Keep every cell and heading on one line,** even a note. One that holds a line break (LF, CR,
+U+0085, U+2028 or U+2029) is refused in any file, with the line where its row begins. Otherwise two
+ditto marks (") would hide the rows between them. Quoted cells on one line are fine.
+
 rain.csv is for measured rain only. The program never looks at today's date, so a forecast would
 count as rain that fell. Without `days`, a reading is taken as that day's rain alone, also after a
 gap. So if the gauge went on filling while you were away, say how many days the reading covers,
@@ -137,10 +141,10 @@ extra columns, such as `product rate` or `Product (2)`, are ignored, so **a prod
 heading isn't checked.** Give each product of a tank mix its own row.
 
 ## What's proved, and what's tested
-The proofs hold for any records that are accepted, but they start from the rows and cells as they
-were read. **Reading the files is only tested,** so no proof would notice a row or a column that was
-passed over. A misspelled `days` heading makes every total one day's rain, and stray quotes can hide
-a row that has too few cells ([REVIEWS.md](REVIEWS.md)).
+The proofs hold for any records that are accepted. It's proved that a file with a line break in any
+cell or heading is never accepted. The other proofs start from the rows and cells as they were read.
+**The rest of reading the files is only tested,** so no proof would notice a row or a column that
+was passed over. A misspelled `days` heading makes every total one day's rain.
 
 **Rain**
 - Each reading comes from a row of rain.csv whose `mm` is filled in, and there's one for each such

@@ -62,7 +62,7 @@ fn random_stem(edit rng: Rng, sheet: Sheet) -> Text {
     stem.push_char(if rng.below(2) == 0 { c } else { unicode.upper_char(c) })
   }
 
-  marks = [" ", "_", "-", "#", "\u{a0}", "\n"]
+  marks = [" ", "_", "-", "#", "\u{a0}", "\t"]
   for _ in 0..rng.below(4) { stem += marks[rng.below(marks.size)] }
   stem
 }

@@ -65,24 +65,24 @@ pub fn Sheet.rows(self, text: Str) -> List<Row> {
 
 fn Sheet.parse_rows(self, text: Str) -> List<Row> {
   var reader = csv.reader(text, ',')
-  headings: List<Text> = if next_filled(edit reader) { reader.row } else { [] }
+  headings: List<Text> = if @next_filled(edit reader) { reader.row } else { [] }
   @refuse_numbered_columns(headings, reader.line)
   var positions = @find_columns(headings, reader.line)
-  in_order = positions.values().sorted()
   if optional_column(self) is some(column)
       and find_column(headings, column, reader.line) is some(at) {
     positions[column] = at
   }
 
-  @refuse_hidden_rows(headings, in_order, reader.line)
-
   var rows = List<Row>()
-  while next_filled(edit reader) {
+  while @next_filled(edit reader) {
+    invariant is_plain(reader)
+    invariant has_no_line_break(reader.remaining())
+      == has_no_line_break(csv.without_bom(text, true))
+
     if reader.row.size != headings.size {
       fail csv.ParseError { line: reader.line, kind: :wrong_cell_count }
     }
 
-    @refuse_hidden_rows(reader.row, in_order, reader.line)
     var cells = Map<Text, Text>()
     for column, at in positions { cells[column] = unicode.trim(reader.row[at]) }
     rows.push(Row { sheet: self, line: reader.line, cells })
@@ -91,13 +91,44 @@ fn Sheet.parse_rows(self, text: Str) -> List<Row> {
   rows
 }
 
+spec fn is_plain(reader: csv.Reader) -> Bool {
+  reader.separator_byte() == ',' and not reader.is_exact()
+}
+
 // Skips empty rows, which a spreadsheet saves as lines of commas. Returns false at the end.
-fn next_filled(edit reader: csv.Reader) -> Bool {
-  while reader.next() {
-    if reader.row.any(cell => not cell.is_blank()) { return true }
+fn Sheet.next_filled(self, edit reader: csv.Reader) -> Bool {
+  proved require is_plain(reader)
+  claim is_plain(reader)
+  claim if succeeds {
+    has_no_line_break(reader.remaining()) == has_no_line_break((old reader).remaining())
+      and (result or has_no_line_break(reader.remaining()))
   }
 
-  false
+  loop {
+    invariant is_plain(reader)
+    invariant has_no_line_break(reader.remaining()) == has_no_line_break((old reader).remaining())
+
+    has_row = reader.next() catch e {
+      // A line break that came before the mistake is its likely cause.
+      if e.kind is :bare_cr or holds_line_break(reader.row) { fail @line_break_error(reader.line) }
+      fail e
+    }
+
+    if not has_row { return false }
+    if holds_line_break(reader.row) { fail @line_break_error(reader.line) }
+    if reader.row.any(cell => not cell.is_blank()) { return true }
+  }
+}
+
+// Two stray quotes, such as ditto marks among the notes, are valid CSV: all that lies between them
+// is one cell, and the treatments in it would go unchecked. A true note can't be told from that.
+fn holds_line_break(cells: [Text]) -> Bool {
+  cells.any(cell => line_breaks.any(line_break => cell.contains(line_break)))
+}
+
+fn Sheet.line_break_error(self, line: Int) -> InputError {
+  advice = "keep each cell on one line, and remove any stray quotes, such as ditto marks"
+  @error(line, "a cell in this row holds a line break; {advice}")
 }
 
 // A column such as "Product 2" holds records and not notes, so ignoring it could pass a sowing that
@@ -145,22 +176,6 @@ fn find_column(headings: [Text], column: Str, line: Size) -> Int? {
   if keys.count(key => key == column) > 1 { fail csv.ParseError { line, kind: :duplicate_column } }
 
   keys.find_where(key => key == column)
-}
-
-// Two stray quotes, such as ditto marks among the notes, are valid CSV: all that lies between them
-// is one cell, and the treatments in it would go unchecked. So of a row's lines, only the one that
-// has the first required column may have cells enough for a row. `positions` has those, in order.
-fn Sheet.refuse_hidden_rows(self, cells: [Text], positions: [Int], line: Int) {
-  own_line = cells[..positions[0]].sum(cell => cell.count("\n"))
-  for at, text in cells.join(",").lines() {
-    // The row that opens a quote may have left off extra columns. If the one that closes it had,
-    // the count of cells would be wrong.
-    enough = if at < own_line { positions[positions.size - 1] + 1 } else { cells.size }
-    if at != own_line and text.split(',').count() >= enough {
-      advice = "remove both quotes, or put the note on one line"
-      fail @error(line, "a quote here isn't closed until a later row; {advice}")
-    }
-  }
 }
 
 pub fn Row.error(self, message: Str) -> InputError { @sheet.error(@line, message) }

@@ -140,8 +140,8 @@ test "rows that two ditto marks would hide inside a cell are refused" {
     "notes,date,from,to\n\"tall,2026-03-01,A,B\nweeds 4\",2026-04-01,C,D\n",
   )
   expect message_for(text)
-    == "changes.csv line 2: a quote here isn't closed until a later row; "
-      + "remove both quotes, or put the note on one line"
+    == "changes.csv line 2: a cell in this row holds a line break; "
+      + "keep each cell on one line, and remove any stray quotes, such as ditto marks"
 }
 
 test "stray quotes are refused beside a comma, in a heading, or in a short row" {
@@ -153,7 +153,7 @@ test "stray quotes are refused beside a comma, in a heading, or in a short row" 
     "date,from,to,by,notes\n2026-03-01,A,B,\"\n2026-04-01,C,D,\",sold\n",
     "notes,date,from,to,by\n\",2026-03-01,A,B\n\",2026-04-01,C,D,me\n",
   )
-  expect message_for(text).contains("a quote here isn't closed until a later row")
+  expect message_for(text).contains("line break")
 }
 
 test "whatever quotes are in the notes, every row is read or the sheet is refused" {
@@ -196,12 +196,26 @@ test "however short its rows are, each line is read as a row or the sheet is ref
   expect rows.map(row => (row.line, row.text("from"))) == [(2, "A"), (3, "C")]
 }
 
-test "a note can have several lines" {
-  note = each("sold\nin spring", "fence moved,\nby us, in spring", "a, b, c, d")
-  expect message_for("date,from,to,notes\n2026-03-01,A,B,\"{note}\"\n") == "accepted"
+test "a note can be quoted, but only on one line" {
+  start = "date,from,to,notes\n2026-03-01,A,B"
+  expect message_for("{start},\"a, b, c, d\"\n") == "accepted"
+  note = each("sold\nin spring", "fence moved,\nby us, in spring", "sow early\rif it is dry")
+  expect message_for("{start},\"{note}\"\n")
+    .contains("line 2: a cell in this row holds a line break")
 }
 
-test "a note or its heading can have several lines in any column" {
+test "a line break is reported ahead of the mistakes that it leads to" {
+  row = each(
+    "2026-03-01,A,\"\n2026-04-01,C,\"D, E\"",
+    "2026-03-01,\"A\nB\",C\rD",
+    "2026-03-01,\"A\nB\",\"C",
+    "2026-03-01,A,B\u{2028}2026-04-01,C,D",
+  )
+  expect message_for("date,from,to\n\n{row}\n")
+    .contains("line 3: a cell in this row holds a line break")
+}
+
+test "a heading of several lines is refused in any column" {
   notes_at = each(0..=3)
   lines = ["date,from,to", "2026-03-01,A,B"].map(line => {
     var cells = line.split(',').list()
@@ -209,7 +223,7 @@ test "a note or its heading can have several lines in any column" {
     cells.join(",")
   })
 
-  expect message_for(lines.join("\n")) == "accepted"
+  expect message_for(lines.join("\n")).contains("line 1: a cell in this row holds a line break")
 }
 
 test "rain.csv may have one column of days, or none" {
@@ -221,11 +235,11 @@ test "rain.csv may have one column of days, or none" {
   expect headings_error(:plan, "date,field,crop,days,days,days 2\n") is none
 }
 
-test "a column of days doesn't change which quoted notes are taken for hidden rows" {
-  expect headings_error(:rain, "days,notes,date,mm\n1,\"hail\nwind, rain\",2026-07-06,18\n") is none
-  hiding = each(
+test "a line break is refused beside a column of days too" {
+  text = each(
+    "days,notes,date,mm\n1,\"hail\nwind, rain\",2026-07-06,18\n",
     "notes,date,mm,days\n\",2026-07-01,5\n\",2026-07-06,18,4\n",
     "days,notes,date,mm\n,\",2026-07-01,5\n4,\",2026-07-06,18\n",
   )
-  expect headings_error(:rain, hiding) is some(e) and e.message.contains("isn't closed")
+  expect headings_error(:rain, text) is some(e) and e.message.contains("line break")
 }
