@@ -582,6 +582,22 @@ test "a day that's covered twice, or a wrong number of days, gives no report" wi
   expect_with_gauge("date,mm,days\n{rows}", "2026-07-10,Creek,canola", refused)
 }
 
+test "a total under a misspelled days heading doesn't pass for one day's rain" with scenarios {
+  stderr = `too-soon-to-sow: rain.csv line 1: the column "days covered" wouldn't be checked; `
+    + "this file takes only date,mm,days,notes\n"
+  rain = "date,mm,days covered\n2026-06-22,60,5\n"
+  expect_with_gauge(rain, "2026-07-10,Creek,canola", CommandResult { exit_code: 2, stderr })
+}
+
+test "a label's wait in days isn't passed over" with scenarios {
+  stderr = `too-soon-to-sow: labels.csv line 1: the column "days" wouldn't be checked; `
+    + "this file takes only product,crop,soil,months,rain_mm,notes\n"
+  with_creek_and_house(() => {
+    write_file("labels.csv", "product,crop,soil,months,days,rain_mm\nLingerol,canola,any,0,400,0\n")
+    expect check_plan("2026-07-10,Creek,canola") == CommandResult { exit_code: 2, stderr }
+  })
+}
+
 test "a column of days that are all 1 or empty changes nothing" with scenarios {
   var rain = ""
   for at, line in example_text("rain.csv").lines() {
