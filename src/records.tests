@@ -99,6 +99,53 @@ test "a column that only resembles a numbered copy is ignored" (seed: u64) {
   }
 }
 
+// Every heading that a sheet knows, so that each is tried on the others, and some that none does.
+fn random_heading(edit rng: Rng) -> Text {
+  known = Sheet.all.map(sheet => sheet.columns).join(",") + ",days,notes"
+  words = known.split(',').list() + ["day", "note", "weeks", "covered", "2026", "?"]
+  List.filled_by(1 + rng.below(2), _ => words[rng.below(words.size)]).join(" ")
+}
+
+test "rain.csv and labels.csv ignore no column but notes and empty ones" (seed: u64) {
+  var rng = random.new(seed)
+  (sheet, own) = each((Sheet.rain, "date,mm,days"), (Sheet.labels, Sheet.labels.columns))
+  var grid = example_text(sheet.file_name()).lines()[..4].map(line => line.split(',').list())
+  for _ in 0..rng.below(4) {
+    at = rng.below(grid[0].size + 1)
+    heading = ["notes", " NOTES", "Notes", "", " "][rng.below(5)]
+    for row, edit cells in grid {
+      cell = if heading.is_blank() { ["", " "][rng.below(2)] } else { "5" }
+      cells.insert(at, if row == 0 { heading } else { cell })
+    }
+  }
+
+  expect refusal_of_file(sheet, grid.map(cells => cells.join(",")).join("\n")) == "accepted"
+
+  // One more column has a heading, a cell, or both.
+  heading = if rng.below(3) == 0 { " ".repeat(rng.below(2)) } else { random_heading(edit rng) }
+  if heading == "notes" or own.split(',').has(heading) { return }
+  at = rng.below(grid[0].size + 1)
+  filled_row = 1 + rng.below(if heading.is_blank() { 3 } else { 4 })
+  for row, edit cells in grid {
+    cells.insert(at, if row == 0 { heading } else if row == filled_row { "0" } else { "" })
+  }
+
+  problem = if heading.is_blank() {
+    "line {filled_row + 1}: column {at + 1} has no heading"
+  } else {
+    "line 1: the column \"{heading}\" wouldn't be checked"
+  }
+
+  expect refusal_of_file(sheet, grid.map(cells => cells.join(",")).join("\n"))
+    .starts_with("{sheet.file_name()} {problem}")
+}
+
+test "the other sheets ignore an extra column, with a heading or without" (seed: u64) {
+  var rng = random.new(seed)
+  sheet = each(Sheet.names, Sheet.fields, Sheet.changes, Sheet.treatments, Sheet.plan)
+  expect refusal_of_column(edit rng, sheet, each("", "days", "days covered")) == "accepted"
+}
+
 test "a line break in any cell or heading is refused, with the line of its row" (seed: u64) {
   var rng = random.new(seed)
   line_break = each("\n", "\r\n", "\r", "\u{85}", "\u{2028}", "\u{2029}")
