@@ -26,6 +26,7 @@
 14. Records in which two readings cover the same day never get a report.
 15. A `days` column of ones and empty cells gives the same report as none.
 16. Records with a line break inside a cell or heading never get a report.
+17. In rain.csv and labels.csv, no column with anything in it is ignored, except `notes`.
 
 ## Other rules
 - A sown field's next change is the earliest one after the sowing that has the field under `from`.
@@ -67,6 +68,9 @@
   empty rows are ignored. Files are UTF-8, with commas between cells.
 - In a numbered heading, any white space but a line break counts as a space, and the digits may be
   of any script.
+- In rain.csv and labels.csv, a column with an unknown heading is refused even if its cells are
+  empty. One with no heading is refused by its number, at its first filled cell. White space counts
+  as empty, and there may be several `notes` columns.
 - A file that isn't UTF-8 is refused with the line of its first bad byte, and the advice to save it
   as "CSV UTF-8". A line ends at LF or CR LF.
 - A line break is refused even in a row that's otherwise empty, and so is a CR with no LF after it,

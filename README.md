@@ -135,16 +135,20 @@ date,mm,days
   gauge at the end of a day on which you spray.
 - If the gauge filled for more than 31 days, and you sprayed in that time, leave `mm` empty.
 
-A heading that's one of its file's own columns followed by a whole number, such as `Product 2`,
-`crop_2`, `soil#2` or `days 2`, is refused, if only spaces, `_`, `-` or `#` come between them. Other
-extra columns, such as `product rate` or `Product (2)`, are ignored, so **a product under any other
-heading isn't checked.** Give each product of a tank mix its own row.
+**rain.csv and labels.csv take no columns but their own and `notes`,** in any case. Any other, such
+as `days covered` in rain.csv or `days` in labels.csv, is refused, since it might change a wait. So
+is a column with no heading, unless all of its cells are empty too.
+
+In the other five files, a heading that's one of the file's own columns followed by a whole number,
+such as `Product 2`, `crop_2` or `soil#2`, is refused, if only spaces, `_`, `-` or `#` come between
+them. Other extra columns, such as `product rate` or `Product (2)`, are ignored there, so **a
+product under any other heading isn't checked.** Give each product of a tank mix its own row.
 
 ## What's proved, and what's tested
 The proofs hold for any records that are accepted. It's proved that a file with a line break in any
 cell or heading is never accepted. The other proofs start from the rows and cells as they were read.
 **The rest of reading the files is only tested,** so no proof would notice a row or a column that
-was passed over. A misspelled `days` heading makes every total one day's rain.
+was passed over.
 
 **Rain**
 - Each reading comes from a row of rain.csv whose `mm` is filled in, and there's one for each such
@@ -212,7 +216,8 @@ was passed over. A misspelled `days` heading makes every total one day's rain.
   is what catches a misspelling. Two parts of this are proved: there are as many changes, labels,
   treatments and sowings as rows were found, and each change, treatment and sowing is dated in the
   years 1900 to 2099.
-- That a numbered column is refused, that good records are accepted, and the messages for bad ones.
+- That a numbered column is refused, and any column of rain.csv or labels.csv that isn't allowed.
+- That good records are accepted, and the messages for bad ones.
 - The counts of readings that are missing or not yet recorded, and the wording of the totals.
 - The command's few outer lines, which hand the records to the proved report and pass on its exit
   code.

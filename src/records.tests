@@ -78,7 +78,7 @@ test "a numbered copy of any column of any sheet is refused" (seed: u64) {
   }
 }
 
-test "a column that only resembles a numbered copy is ignored" (seed: u64) {
+test "a column that only resembles a numbered copy is like any other extra one" (seed: u64) {
   var rng = random.new(seed)
   for sheet in Sheet.all {
     stem = random_stem(edit rng, sheet)
@@ -95,7 +95,12 @@ test "a column that only resembles a numbered copy is ignored" (seed: u64) {
       of_another_sheet,
     ]
     heading = headings[rng.below(headings.size)]
-    expect refusal_of_column(edit rng, sheet, heading) == "accepted"
+    outcome = refusal_of_column(edit rng, sheet, heading)
+    if sheet is :rain | :labels {
+      expect outcome.contains("\"{heading}\" wouldn't be checked; this file takes only")
+    } else {
+      expect outcome == "accepted"
+    }
   }
 }
 

@@ -19,6 +19,9 @@ table optional_column(sheet: Sheet) -> Str? {
   else  => none
 }
 
+// A column such as "days covered" would change a wait, so these files take no extra one but notes.
+fn Sheet.limits_columns(self) -> Bool { self is :rain | :labels }
+
 pub fn Sheet.file_name(self) -> Text { "{@name}.csv" }
 
 pub data InputError { sheet: Sheet, line: Int, message: Text }
@@ -55,7 +58,7 @@ spec fn has_no_line_break(text: [u8]) -> Bool {
   }
 }
 
-// Columns may be in any order, and others, such as a column of notes, are ignored.
+// Columns may be in any order. Any extra ones that the sheet allows, such as notes, are ignored.
 pub fn Sheet.rows(self, text: Str) -> List<Row> {
   // Whatever a cell is for, it lies on one line, so no row can be hidden inside it.
   claim if succeeds { has_no_line_break(csv.without_bom(text, true)) }
@@ -73,6 +76,8 @@ fn Sheet.parse_rows(self, text: Str) -> List<Row> {
     positions[column] = at
   }
 
+  if @limits_columns() { @refuse_unknown_headings(headings, reader.line) }
+
   var rows = List<Row>()
   while @next_filled(edit reader) {
     invariant is_plain(reader)
@@ -81,6 +86,10 @@ fn Sheet.parse_rows(self, text: Str) -> List<Row> {
 
     if reader.row.size != headings.size {
       fail csv.ParseError { line: reader.line, kind: :wrong_cell_count }
+    }
+
+    if @limits_columns() {
+      @refuse_cells_without_heading(headings, reader.row, reader.line)
     }
 
     var cells = Map<Text, Text>()
@@ -158,6 +167,26 @@ table how_to_merge(sheet: Sheet, column: Str) -> Str {
   :rain    | "mm"           => "keep one reading for each day"
   :rain    | "days"         => "give each reading one number of days"
   _        | _              => "give each of its values a row of its own"
+}
+
+fn Sheet.refuse_unknown_headings(self, headings: [Text], line: Int) {
+  var allowed = @columns.split(',').list()
+  if optional_column(self) is some(column) { allowed.push(column) }
+  allowed.push("notes")
+  for heading in headings {
+    if heading.is_blank() or allowed.has(unicode.name_key(heading)) { continue }
+    advice = "this file takes only {allowed.join(",")}"
+    fail @error(line, "the column \"{heading}\" wouldn't be checked; {advice}")
+  }
+}
+
+// A spreadsheet may save columns that are wholly empty, and those do no harm.
+fn Sheet.refuse_cells_without_heading(self, headings: [Text], cells: [Text], line: Int) {
+  for at, heading in headings {
+    if heading.is_blank() and not cells[at].is_blank() {
+      fail @error(line, "column {at + 1} has no heading, so \"{cells[at]}\" wouldn't be checked")
+    }
+  }
 }
 
 // Returns the position of each column that the sheet has to have.

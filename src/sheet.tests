@@ -42,15 +42,16 @@ test "the line of the first bad byte is counted as an editor shows it" {
 
 test "extra columns may share a heading, and an empty row may have any width" {
   text = each(
-    "date,flag,mm,flag\n2026-06-01,,4.5,E\n",
+    "date,notes,mm,notes\n2026-06-01,,4.5,E\n",
     "date,mm\n2026-06-01,4.5\n \n",
     ",\ndate,mm\n2026-06-01,4.5\n",
   )
   expect Sheet.rain.rows(text).map(row => row.text("mm")) == ["4.5"]
+  expect message_for("date,flag,from,to,flag\n2026-03-01,,A,B,E\n") == "accepted"
 }
 
 test "a sheet's rows are the same whatever columns and empty rows lie among them" (seed: u64) {
-  var rng = random.new(seed), headings: List<Text> = ["Date", " mm"]
+  var rng = random.new(seed), headings: List<Text> = ["Date", " field", "crop"]
   for _ in 0..rng.below(4) { headings.push(["flag", "Flag", ""][rng.below(3)]) }
   rng.shuffle(edit headings)
 
@@ -65,19 +66,19 @@ test "a sheet's rows are the same whatever columns and empty rows lie among them
       continue
     }
 
-    (date, amount) = ("2026-06-0{at}", "{at}.5")
+    (date, field) = ("2026-06-0{at}", "Strip {at}")
     cells = headings.map(heading => match heading {
       "Date" => date
-      " mm" => amount
+      " field" => field
       else => "E"
     })
 
     lines.push(cells.join(","))
-    written.push((lines.size, date, amount))
+    written.push((lines.size, date, field))
   }
 
-  rows = Sheet.rain.rows(lines.join("\n"))
-  expect rows.map(row => (row.line, row.text("date"), row.text("mm"))) == written
+  rows = Sheet.plan.rows(lines.join("\n"))
+  expect rows.map(row => (row.line, row.text("date"), row.text("field"))) == written
 }
 
 test "a sheet is refused if it's unclear which cell to read" {
