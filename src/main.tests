@@ -636,6 +636,15 @@ test "a mistake in the records gives no verdict on any sowing" with scenarios {
   })
 }
 
+test "a label's group of crops is refused with the advice to write it out" with scenarios {
+  stderr = `too-soon-to-sow: labels.csv line 5: there's no crop called "oilseeds" in names.csv; `
+    + "a group of crops must be written out crop by crop\n"
+  with_creek_and_house(() => {
+    write_file("labels.csv", lingerol_label + "Lingerol,oilseeds,any,18,0\n")
+    expect check_plan("2026-07-10,Creek,canola") == CommandResult { exit_code: 2, stderr }
+  })
+}
+
 test "a treatment in the year 0026 doesn't pass for an old one" with scenarios {
   with_example(() => {
     add_rows("treatments.csv", "0026-10-20,Long Acre,Lingerol")
