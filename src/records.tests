@@ -40,6 +40,23 @@ test "a misspelled name is refused wherever it is" {
   expect refusal(:plan, "2027-05-01,Long Acre,lentil").contains(`no crop called "lentil"`)
 }
 
+test "every unknown crop of a label gets the advice on groups, and no other name does" (seed: u64) {
+  var rng = random.new(seed)
+  name =
+    List.filled_by(1 + rng.below(3), _ => ["oil", "seeds", "Lentil", "é"][rng.below(4)]).join("")
+  advice = "; a group of crops must be written out crop by crop"
+  crops = each("{name}", "oats; {name}", "{name}; oats; wheat")
+  expect refusal(:labels, "Lingerol,{crops},any,1,0").ends_with("\"{name}\" in names.csv{advice}")
+
+  for (sheet, row) in [
+    (Sheet.labels, "{name},oats,any,1,0"),
+    (Sheet.labels, "Lingerol,oats,{name},1,0"),
+    (Sheet.plan, "2027-05-01,Long Acre,{name}"),
+  ] {
+    expect refusal(sheet, row).ends_with("\"{name}\" in names.csv")
+  }
+}
+
 // Loads the example farm with one more column, at any position in one sheet.
 fn refusal_of_column(edit rng: Rng, changed: Sheet, heading: Str) -> Text {
   position = rng.below(changed.columns.count(",") + 2)
