@@ -60,6 +60,7 @@
 - A treatment, a change or a sowing must be dated in the years 1900 to 2099. Rain may have any year.
 - A field can be in only one change a day.
 - A crop that a label names for some soils doesn't fall under `other` on the remaining soils.
+- The refusal of any unknown crop in labels.csv says that a group must be written out crop by crop.
 - A soil or a crop can't be called `any` or `other`.
 - A reading, even a total, must be at least 0 and under 999 mm, so that codes such as 999.9 and
   -9999 aren't taken for readings. A smaller code, such as 99.9, can't be told from rain.

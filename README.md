@@ -110,6 +110,10 @@ Write dates like 2026-06-30. Separate several names in a cell with semicolons, e
 treatment, a sowing and a label's product take one name. Rain counts from the day after a treatment
 to the day before the sowing. If no label row covers a product, crop and soil, the sowing is risky.
 
+**Write out a label's group of crops crop by crop,** as in `canola; mustard; linseed` for oilseeds.
+The program knows no groups. If you add `oilseeds` to names.csv, it's taken for one more crop, and
+canola falls under the label's `other` row.
+
 **Keep every cell and heading on one line,** even a note. One that holds a line break (LF, CR,
 U+0085, U+2028 or U+2029) is refused in any file, with the line where its row begins. Otherwise two
 ditto marks (") would hide the rows between them. Quoted cells on one line are fine.

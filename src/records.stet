@@ -142,9 +142,18 @@ fn KnownNames.declare(edit self, kind: Kind, row: Row, name: Str) {
 
 // Returns the name as it was declared.
 fn KnownNames.find(self, kind: Kind, row: Row, name: Str) -> Text {
-  @spellings.get((kind, unicode.name_key(name))) else fail row.error(
-    "there's no {kind.name} called \"{name}\" in {kind.declared_in.file_name()}"
-  )
+  @spellings.get((kind, unicode.name_key(name))) else fail unknown_name(kind, row, name)
+}
+
+fn unknown_name(kind: Kind, row: Row, name: Str) -> InputError {
+  var message = "there's no {kind.name} called \"{name}\" in {kind.declared_in.file_name()}"
+
+  // Adding a group such as "oilseeds" to names.csv would leave its crops under the "other" row.
+  if kind is :crop and row.sheet is :labels {
+    message += "; a group of crops must be written out crop by crop"
+  }
+
+  row.error(message)
 }
 
 // Returns the names as they were declared, and in that order.

@@ -31,7 +31,7 @@ pub InputError is Shown {
 }
 
 // `cells` has each of the sheet's columns that the file has, without the spaces around its text.
-pub type Row { sheet: Sheet, pub readonly line: Int, cells: Map<Text, Text> }
+pub type Row { pub readonly sheet: Sheet, pub readonly line: Int, cells: Map<Text, Text> }
 
 fn Sheet.error(self, line: Int, message: Str) -> InputError {
   InputError { sheet: self, line, message }
