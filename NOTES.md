@@ -1,10 +1,7 @@
 # Notes
 
 ## Open questions
-- What should a total give a treatment that was applied on one of the days that it covers? The
-  ticket says that a total counts as rain on its date, but some or all of it may have fallen before
-  the treatment, which rule 1 forbids counting. So for now none of it counts toward that wait. Its
-  days still aren't missing readings, and the report doesn't say that it was left out. Should it?
+None.
 
 ## Rules that must always hold
 1. Rain that fell before a treatment never counts toward its wait.
@@ -27,6 +24,7 @@
 15. A `days` column of ones and empty cells gives the same report as none.
 16. Records with a line break inside a cell or heading never get a report.
 17. In rain.csv and labels.csv, no column with anything in it is ignored, except `notes`.
+18. Rain that's shown as left out never counts toward that treatment's wait.
 
 ## Other rules
 - A sown field's next change is the earliest one after the sowing that has the field under `from`.
@@ -40,6 +38,9 @@
   aren't missing readings, even for a wait that its rain doesn't count toward.
 - A total for several days counts as rain on its date, but only toward treatments from before its
   first day.
+- Each "mm short" line of a treatment shows a total as left out exactly when it's above 0 mm, covers
+  the treatment's day, and is dated after that day and before the sowing. That comes straight after
+  "counted", and changes no verdict, need, advice or exit code.
 - `days` is a whole number from 1 to 31, or empty for 1. It's checked even in a row with an empty
   `mm`, which covers no days. `days 2` is refused even if there's no `days` column.
 - Two readings that cover the same day are refused, even with 0 mm, with both of their lines.
