@@ -137,6 +137,9 @@ date,mm,days
 - **A total doesn't count toward a treatment on one of its own days,** since its rain may have
   fallen before that treatment. It still counts toward earlier ones. To lose the least, read the
   gauge at the end of a day on which you spray.
+- If such a total has rain, and was read after the treatment's day and before the sowing, that
+  treatment's "mm short" lines say so: `50 mm short: 0 mm counted, 200 mm left out (the total read
+  on 2026-07-09 includes the day of treatment)`.
 - If the gauge filled for more than 31 days, and you sprayed in that time, leave `mm` empty.
 
 **rain.csv and labels.csv take no columns but their own and `notes`,** in any case. Any other, such
@@ -161,6 +164,9 @@ was passed over.
 - The rain that's counted is exactly the sum of the readings whose days are all after the treatment
   and before the sowing. So a total that covers the day of either gives nothing. No day counts
   twice, and losing a reading never adds rain.
+- A total is found to be "left out" exactly when it's above 0 mm, covers the treatment's day, and is
+  dated after that day and before the sowing. It never counts toward that treatment's wait. Printing
+  it is only tested.
 - If every reading is for one day, the rain that's counted goes by their dates alone. That a `days`
   column of ones and empty cells leaves the whole report the same is only tested.
 

@@ -553,7 +553,7 @@ test "a total that may hold rain from before a treatment doesn't pass a sowing" 
     RISKY  2026-06-24  canola in Creek: needs 50 mm more rain
       Lingerol, applied to Creek on 2026-06-20 (treatments.csv line 2)
         the label asks for 0 months and 50 mm (labels.csv line 3)
-          50 mm short: 0 mm counted
+          50 mm short: 0 mm counted, 60 mm left out (the total read on 2026-06-23 includes the day of treatment)
 
     1 sowing checked: 1 risky, 0 ok.
 
@@ -561,6 +561,70 @@ test "a total that may hold rain from before a treatment doesn't pass a sowing" 
   plan = "2026-06-24,Creek,canola"
   rain = "date,mm,days\n2026-06-23,60,{each(4, 5, 31)}"
   expect_with_gauge(rain, plan, CommandResult { exit_code: 1, stdout })
+}
+
+test "a total that's left out is shown on each line of its own treatment" with scenarios {
+  stdout = """
+    RISKY  2026-07-10  canola in Creek: needs 68 mm more rain
+      Lingerol, applied to Creek on 2026-06-19 (treatments.csv line 2)
+        the label asks for 0 months and 80 mm (labels.csv line 3)
+          27.5 mm short: 52.5 mm counted, 6 readings missing, 8 days not yet recorded
+      Lingerol, applied to Creek on 2026-06-20 (treatments.csv line 3)
+        the label asks for 0 months and 50 mm (labels.csv line 2)
+          38 mm short: 12 mm counted, 40.5 mm left out (the total read on 2026-06-24 includes the day of treatment), 6 readings missing, 8 days not yet recorded
+        the label asks for 0 months and 80 mm (labels.csv line 3)
+          68 mm short: 12 mm counted, 40.5 mm left out (the total read on 2026-06-24 includes the day of treatment), 6 readings missing, 8 days not yet recorded
+
+    1 sowing checked: 1 risky, 0 ok.
+
+    """
+  with_creek_and_house(() => {
+    labels = "Lingerol,canola,any,0,50\nLingerol,canola,sand,0,80\n"
+    write_file("labels.csv", "product,crop,soil,months,rain_mm\n{labels}")
+    write_treatments("2026-06-19,Creek,Lingerol\n2026-06-20,Creek,Lingerol")
+    write_file("rain.csv", "date,mm,days\n2026-06-24,40.5,5\n2026-07-01,12,\n")
+    expect check_plan("2026-07-10,Creek,canola") == CommandResult { exit_code: 1, stdout }
+  })
+}
+
+test "it isn't shown if it's 0 mm, or was read on the day of treatment or sowing" with scenarios {
+  stdout = """
+    RISKY  2026-07-10  canola in Creek: needs 50 mm more rain
+      Lingerol, applied to Creek on 2026-06-20 (treatments.csv line 2)
+        the label asks for 0 months and 50 mm (labels.csv line 3)
+          50 mm short: 0 mm counted
+    RISKY  2026-07-10  canola in House: needs 50 mm more rain
+      Lingerol, applied to House on 2026-06-25 (treatments.csv line 3)
+        the label asks for 0 months and 50 mm (labels.csv line 3)
+          50 mm short: 0 mm counted
+    RISKY  2026-07-10  canola in Ridge: needs 50 mm more rain
+      Lingerol, applied to Ridge on 2026-07-05 (treatments.csv line 4)
+        the label asks for 0 months and 50 mm (labels.csv line 3)
+          50 mm short: 0 mm counted
+    RISKY  2026-07-11  canola in Ridge: needs 50 mm more rain
+      Lingerol, applied to Ridge on 2026-07-05 (treatments.csv line 4)
+        the label asks for 0 months and 50 mm (labels.csv line 3)
+          50 mm short: 0 mm counted, 20 mm left out (the total read on 2026-07-10 includes the day of treatment)
+
+    4 sowings checked: 4 risky, 0 ok.
+
+    """
+  with_creek_and_house(() => {
+    write_file("fields.csv", "field,soil\nCreek,sand\nHouse,sand\nRidge,sand\n")
+    labels = "Lingerol,wheat,any,0,0\nLingerol,canola,any,0,50\n"
+    write_file("labels.csv", "product,crop,soil,months,rain_mm\n{labels}")
+    write_treatments(
+      "2026-06-20,Creek,Lingerol\n2026-06-25,House,Lingerol\n2026-07-05,Ridge,Lingerol"
+    )
+    write_file("rain.csv", "date,mm,days\n2026-06-20,30,3\n2026-06-27,0,7\n2026-07-10,20,13\n")
+    plan = """
+      2026-07-10,Creek,canola
+      2026-07-10,House,canola
+      2026-07-10,Ridge,canola
+      2026-07-11,Ridge,canola
+      """
+    expect check_plan(plan) == CommandResult { exit_code: 1, stdout }
+  })
 }
 
 test "a total that begins the day after a treatment counts in full" with scenarios {

@@ -30,8 +30,13 @@ pub data World {
   days: Map<Date, Int> = Map(),   // The cells of that column that are filled in.
 }
 
-// What the rain gauge showed on the days of one wait.
-pub data Gauge { fallen: Int = 0, missing: Int = 0, not_yet_recorded: Int = 0 }
+// What the rain gauge showed on the days of one wait. `left_out` has dates and amounts.
+pub data Gauge {
+  fallen: Int = 0,
+  left_out: List<(Date, Int)> = [],
+  missing: Int = 0,
+  not_yet_recorded: Int = 0,
+}
 
 // `label` is a position in `World.labels`.
 pub data Shortfall { label: Int, days: Int, ends: Date, rain: Int }
@@ -108,8 +113,11 @@ fn World.gauge(self, sprayed: Date, sown: Date) -> Gauge {
   for today in sprayed.through(sown) {
     if today == sprayed or today == sown { continue }
     if read_days.has(today) {
-      if @rain.get(today) is some(some(amount)) and not @is_mixed(today, sprayed) {
+      some(some(amount)) = @rain.get(today) else continue
+      if not @is_mixed(today, sprayed) {
         gauge.fallen += amount
+      } else if amount > 0 {
+        gauge.left_out.push((today, amount))
       }
     } else if last_read is some(last) and today > last {
       gauge.not_yet_recorded += 1

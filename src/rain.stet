@@ -114,6 +114,27 @@ pub fn RainRecord.rain_between(self, treated: Date, sown: Date) -> Millimeters {
   @totals[end] - @totals[start]
 }
 
+// The total that a farmer might expect to count: it has rain, and was read between the treatment
+// and the sowing, but it covers the day of the treatment too.
+pub fn RainRecord.total_left_out(self, treated: Date, sown: Date) -> Reading? {
+  claim every reading: Reading {
+    (result == reading)
+      == (@readings.has(reading)
+        and reading.rain > 0
+        and reading.covers(treated.day_number())
+        and treated < reading.date < sown)
+  }
+
+  // The wait is credited with the same rain as if that total had never been read.
+  claim if result is some(total) {
+    counted_rain(@readings, treated, sown)
+      == counted_rain(@readings.filter(reading => reading != total), treated, sown)
+  }
+
+  last = try @readings[..@position_after(treated)].last()
+  if last.rain > 0 and treated < last.date < sown { last } else { none }
+}
+
 proof fn counted_rain_is_a_difference(
   readings: [Reading],
   treated: Date,

@@ -4,7 +4,7 @@ import ./names { Crop }
 import ./needs { Needs, Verdict, has_later_records }
 import ./outlook { Prospect, prospects }
 import ./past { PastYears }
-import ./rain { Millimeters, RainRecord, UnreadDays }
+import ./rain { Millimeters, RainRecord, Reading, UnreadDays }
 import ./uncounted { Uncounted }
 
 pub data Report { text: Text, all_pass: Bool }
@@ -179,7 +179,8 @@ fn describe_risks(farm: Farm, sowing: Sowing, risks: [Risk]) -> Text {
     treatment = risk.treatment
     text += "  {describe_treatment(treatment)} (treatments.csv line {treatment.line})\n"
     unread = farm.rain.unread_between(treatment.date, sowing.date)
-    for unmet in risk.unmet { text += describe_unmet(unmet, unread) }
+    left_out = farm.rain.total_left_out(treatment.date, sowing.date)
+    for unmet in risk.unmet { text += describe_unmet(unmet, left_out, unread) }
     for soil in risk.unlabeled.sorted() {
       text += "    labels.csv has no condition for {sowing.crop} on {soil}, so the wait is unknown\n"
     }
@@ -233,7 +234,7 @@ fn describe_needs(needs: Needs) -> Text {
   parts.join(" and ")
 }
 
-fn describe_unmet(unmet: Unmet, unread: UnreadDays) -> Text {
+fn describe_unmet(unmet: Unmet, left_out: Reading?, unread: UnreadDays) -> Text {
   Unmet { condition, wait } = unmet
   var text =
     "    the label asks for {condition.months.with_noun("month")} and {in_mm(condition.rain)}"
@@ -246,6 +247,11 @@ fn describe_unmet(unmet: Unmet, unread: UnreadDays) -> Text {
 
   if wait.rain_left > 0 {
     text += "      {in_mm(wait.rain_left)} short: {in_mm(wait.rain_counted)} counted"
+    if left_out is some(total) {
+      text += ", {in_mm(total.rain)} left out"
+      text += " (the total read on {total.date} includes the day of treatment)"
+    }
+
     if unread.missing > 0 { text += ", {unread.missing.with_noun("reading")} missing" }
     if unread.after_record > 0 {
       text += ", {unread.after_record.with_noun("day")} not yet recorded"

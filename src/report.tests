@@ -172,6 +172,12 @@ fn expected_culprit(world: World, crop: CropName, culprit: Culprit) -> List<Text
   ]
   gauge = culprit.gauge
   var counted: List<Text> = ["{as_mm(gauge.fallen)} mm counted"]
+  for (date, amount) in gauge.left_out {
+    counted.push(
+      "{as_mm(amount)} mm left out (the total read on {date} includes the day of treatment)"
+    )
+  }
+
   if gauge.missing > 0 { counted.push("{gauge.missing.with_noun("reading")} missing") }
   if gauge.not_yet_recorded > 0 {
     counted.push("{gauge.not_yet_recorded.with_noun("day")} not yet recorded")
@@ -409,11 +415,12 @@ test "the generated farms with a past reach every kind of advice" {
 }
 
 test "the generated totals begin before, on and just after the day of a treatment" {
-  var rng = random.new(1), gaps = Set<Int>()
+  var rng = random.new(1), gaps = Set<Int>(), seen = ""
   for _ in 0..100 {
     (world, plan) = random_farm_with_totals(edit rng)
-    expect real_report(world, plan, with_advice: true)
-      == expected_report(world, plan, with_advice: true)
+    checked = real_report(world, plan, with_advice: true)
+    expect checked == expected_report(world, plan, with_advice: true)
+    seen += checked.text
     for date in world.rain.keys() {
       first = world.days_of(date).min() else continue
       for spray in world.sprays {
@@ -423,4 +430,5 @@ test "the generated totals begin before, on and just after the day of a treatmen
   }
 
   expect gaps.has_all(Set.of([-1, 0, 1]))
+  expect seen.contains("day of treatment)\n") and seen.contains("day of treatment), ")
 }
