@@ -235,7 +235,7 @@ was passed over.
 Tests compare the whole report, with and without advice, with a separate day-by-day model on
 generated farms, some with readings for several days. Another runs 500 fields with 60,000 treatments
 and a century of rain, which takes a second or two, or under ten with advice on 500 risky sowings
-and 44 crops. One more times farms whose boundaries keep moving.
+and 44 crops. Others time farms whose boundaries keep moving, also with over 5,000 label rows.
 
 The proofs are about runs that finish. Arithmetic and lookups that aren't proved safe are checked at
 run time. Nothing can check that a label or a date was copied correctly.

@@ -1,12 +1,10 @@
 // Decides whether a sowing passes, from the treatments on its ground.
-part proofs/check
-
 import time { Date }
 import ./fields { Change }
-import ./labels { Condition, Wait, is_applicable, is_met }
+import ./labels { Condition, Labels, Wait, is_applicable, is_met }
 import ./land { Land, Patch, PlotId, held_ground_has_a_soil, parts_are_carried }
 import ./names { Crop, Field, Product, Soil }
-import ./rain { RainRecord }
+import ./rain { RainRecord, counted_rain }
 
 // `plots` has two entries if the field changed on the day of the treatment and kept its name.
 pub data Treatment { date: Date, field: Field, plots: List<PlotId>, product: Product, line: Int }
@@ -17,7 +15,7 @@ pub data Farm {
   crops: List<Crop>,
   land: Land,
   changes: List<Change>,
-  labels: List<Condition>,
+  labels: Labels,
   rain: RainRecord,
   treatments: List<Treatment>,
 }
@@ -35,9 +33,11 @@ pub spec fn Farm.exposes(self, sowing: Sowing, treatment: Treatment, soil: Soil)
 
 // Whether the label covers this crop and soil, and every condition that it gives for them is met.
 pub spec fn Farm.allows(self, sowing: Sowing, treatment: Treatment, soil: Soil) -> Bool {
-  @labels.any(condition => is_applicable(condition, @labels, treatment.product, sowing.crop, soil))
-    and every condition in @labels {
-      if is_applicable(condition, @labels, treatment.product, sowing.crop, soil) {
+  @labels.rows.any(
+    condition => is_applicable(condition, @labels.rows, treatment.product, sowing.crop, soil)
+  )
+    and every condition in @labels.rows {
+      if is_applicable(condition, @labels.rows, treatment.product, sowing.crop, soil) {
         is_met(condition, @rain.readings, treatment.date, sowing.date)
       }
     }
@@ -60,16 +60,16 @@ pub spec fn Farm.must_meet(
   treatment: Treatment,
   condition: Condition,
 ) -> Bool {
-  @labels.has(condition) and any soil: Soil {
+  @labels.rows.has(condition) and any soil: Soil {
     @exposes(sowing, treatment, soil)
-      and is_applicable(condition, @labels, treatment.product, sowing.crop, soil)
+      and is_applicable(condition, @labels.rows, treatment.product, sowing.crop, soil)
   }
 }
 
 // Whether the treated ground has this soil, and the label says nothing of the crop on it.
 pub spec fn Farm.is_unlabeled(self, sowing: Sowing, treatment: Treatment, soil: Soil) -> Bool {
-  @exposes(sowing, treatment, soil) and every condition in @labels {
-    not is_applicable(condition, @labels, treatment.product, sowing.crop, soil)
+  @exposes(sowing, treatment, soil) and every condition in @labels.rows {
+    not is_applicable(condition, @labels.rows, treatment.product, sowing.crop, soil)
   }
 }
 
@@ -83,7 +83,7 @@ pub spec fn Farm.is_explained_by(self, sowing: Sowing, risk: Risk) -> Bool {
       and unmet.wait.is_exact(unmet.condition, @rain.readings, treatment.date, sowing.date)
   }
 
-  lists_all_unmet = every condition in @labels {
+  lists_all_unmet = every condition in @labels.rows {
     if @must_meet(sowing, treatment, condition) {
       is_met(condition, @rain.readings, treatment.date, sowing.date)
         or any unmet in risk.unmet { unmet.condition == condition }
@@ -128,34 +128,40 @@ fn Farm.exposed_soils(self, sowing: Sowing, patches: [Patch], treatment: Treatme
 }
 
 fn Farm.unlabeled_soils(self, product: Product, crop: Crop, soils: [Soil]) -> List<Soil> {
-  soils.filter(
-    soil => not @labels.any(condition => condition.applies(@labels, product, crop, soil))
-  )
+  conditions = @labels.for_crop(product, crop)
+  soils.filter(soil => not conditions.any(condition => condition.is_for_soil(soil)))
 }
 
 fn Farm.unmet_conditions(self, sowing: Sowing, treatment: Treatment, soils: [Soil]) -> List<Unmet> {
-  claim every condition in @labels {
-    if soils.any(soil => is_applicable(condition, @labels, treatment.product, sowing.crop, soil)) {
+  claim every condition in @labels.rows {
+    if soils.any(
+      soil => is_applicable(condition, @labels.rows, treatment.product, sowing.crop, soil)
+    ) {
       is_met(condition, @rain.readings, treatment.date, sowing.date)
         or result.any(unmet => unmet.condition == condition)
     }
   }
 
   claim every unmet in result {
-    @labels.has(unmet.condition)
+    @labels.rows.has(unmet.condition)
       and soils.any(
-        soil => is_applicable(unmet.condition, @labels, treatment.product, sowing.crop, soil)
+        soil => is_applicable(unmet.condition, @labels.rows, treatment.product, sowing.crop, soil)
       )
       and not is_met(unmet.condition, @rain.readings, treatment.date, sowing.date)
       and unmet.wait.is_exact(unmet.condition, @rain.readings, treatment.date, sowing.date)
   }
 
   var found = List<Unmet>()
-  for condition in @labels {
-    if not soils.any(soil => condition.applies(@labels, treatment.product, sowing.crop, soil)) {
-      continue
+  conditions = @labels.for_crop(treatment.product, sowing.crop)
+  for at, condition in conditions {
+    invariant every done in conditions[..at] {
+      if soils.any(soil => done.is_for_soil(soil)) {
+        is_met(done, @rain.readings, treatment.date, sowing.date)
+          or found.any(unmet => unmet.condition == done)
+      }
     }
 
+    if not soils.any(soil => condition.is_for_soil(soil)) { continue }
     wait = condition.wait(@rain, treatment.date, sowing.date)
     if not wait.is_over() { found.push(Unmet { condition, wait }) }
   }
@@ -190,85 +196,112 @@ pub fn Farm.risks(self, sowing: Sowing) -> List<Risk> {
   @treatments.filter_map(treatment => @risk(sowing, patches, treatment))
 }
 
-// Which of these crops a treatment allows, where `soils` are those that it exposes the sowing to.
-// Its label's rows are found and judged once, since doing so for each crop is slow on a large farm.
-fn Farm.allowed_crops(
+// Whether `dates` has the last day on which each product reached each soil of the sowing's ground.
+spec fn Farm.are_last_days(
   self,
-  take crops: List<Crop>,
   sowing: Sowing,
-  treatment: Treatment,
-  soils: [Soil],
-) -> List<Crop> {
-  proved require every soil: Soil { soils.has(soil) == @exposes(sowing, treatment, soil) }
-  claim result == (old crops).filter(crop => @is_clear_of(Sowing { ..sowing, crop }, treatment))
-
-  product = treatment.product
-  rows = @labels.filter(row => row.product == product)
-  unmet = rows.filter(row => not row.wait(@rain, treatment.date, sowing.date).is_over())
-  prove every row: Condition {
-    rows.has(row) == (@labels.has(row) and row.product == product)
+  treatments: [Treatment],
+  dates: Map<(Product, Soil), Date>,
+) -> Bool {
+  are_real = every key, date in dates {
+    any treatment in treatments {
+      treatment.product == key.0 and treatment.date == date and @exposes(sowing, treatment, key.1)
+    }
   }
 
-  prove every row: Condition {
-    unmet.has(row)
-      == (rows.has(row) and not is_met(row, @rain.readings, treatment.date, sowing.date))
+  are_real and every treatment in treatments {
+    every soil: Soil {
+      if @exposes(sowing, treatment, soil) {
+        dates.get((treatment.product, soil)) is some(last) and treatment.date <= last
+      }
+    }
+  }
+}
+
+fn Farm.last_days(self, sowing: Sowing) -> Map<(Product, Soil), Date> {
+  claim @are_last_days(sowing, @treatments, result)
+
+  patches = @land.patches(sowing.plot)
+  var dates = Map<(Product, Soil), Date>()
+  for at, treatment in @treatments {
+    invariant @are_last_days(sowing, @treatments[..at], dates)
+
+    spec before = dates
+    soils = @exposed_soils(sowing, patches, treatment)
+    for done, soil in soils {
+      invariant every key: (Product, Soil) {
+        dates.get(key)
+          == if key.0 == treatment.product and soils[..done].has(key.1) {
+            some(max(before.get(key) else treatment.date, treatment.date))
+          } else {
+            before.get(key)
+          }
+      }
+
+      edit last = dates.get_or_insert((treatment.product, soil), treatment.date)
+      last = max(last, treatment.date)
+    }
   }
 
-  prove every crop in crops {
-    every soil in soils {
-      is_allowed(rows, unmet, product, crop, soil)
-        == @allows(Sowing { ..sowing, crop }, treatment, soil)
+  dates
+}
+
+// Whether the label covers this crop and soil, and each of its waits for them is over.
+fn Farm.is_ready(self, sowing: Sowing, product: Product, soil: Soil, treated: Date) -> Bool {
+  claim every treatment: Treatment {
+    if treatment.product == product and treatment.date == treated {
+      result == @allows(sowing, treatment, soil)
+    }
+  }
+
+  conditions =
+    @labels.for_crop(product, sowing.crop).filter(condition => condition.is_for_soil(soil))
+  not conditions.is_empty()
+    and conditions.all(condition => condition.wait(@rain, treated, sowing.date).is_over())
+}
+
+fn Farm.is_ready_after(self, sowing: Sowing, last_days: Map<(Product, Soil), Date>) -> Bool {
+  proved require @are_last_days(sowing, @treatments, last_days)
+  claim result == @passes(sowing)
+
+  // An earlier treatment has had as many months and as much rain, so only the last one can matter.
+  prove every earlier in @treatments {
+    every later in @treatments {
+      every soil: Soil {
+        if earlier.product == later.product
+            and earlier.date <= later.date
+            and @allows(sowing, later, soil) {
+          @allows(sowing, earlier, soil)
+        }
+      }
     }
   } by {
-    other_labels_are_ignored(@labels, rows, product, crop, soil)
+    earlier_treatment_is_allowed(self, sowing, earlier, later, soil)
   }
 
-  prove every crop in crops {
-    soils.all(soil => is_allowed(rows, unmet, product, crop, soil))
-      == @is_clear_of(Sowing { ..sowing, crop }, treatment)
-  }
-
-  crops.retain(crop => soils.all(soil => is_allowed(rows, unmet, product, crop, soil)))
-  crops
+  last_days.all(((product, soil), treated) => @is_ready(sowing, product, soil, treated))
 }
 
-// `rows` is the product's label, and `unmet` has those of its rows whose wait isn't over.
-fn is_allowed(
-  rows: [Condition],
-  unmet: [Condition],
-  product: Product,
-  crop: Crop,
+proof fn earlier_treatment_is_allowed(
+  farm: Farm,
+  sowing: Sowing,
+  earlier: Treatment,
+  later: Treatment,
   soil: Soil,
-) -> Bool {
-  rows.any(row => row.applies(rows, product, crop, soil))
-    and not unmet.any(row => row.applies(rows, product, crop, soil))
-}
+) {
+  require earlier.product == later.product and earlier.date <= later.date
+  claim if farm.allows(sowing, later, soil) { farm.allows(sowing, earlier, soil) }
 
-// Whether none of the first `count` treatments stops the sowing.
-spec fn Farm.is_clear_of_first(self, count: Int, sowing: Sowing) -> Bool {
-  every at, treatment in @treatments { at >= count or @is_clear_of(sowing, treatment) }
+  prove counted_rain(farm.rain.readings, earlier.date, sowing.date)
+    >= counted_rain(farm.rain.readings, later.date, sowing.date)
 }
 
 // The crops that would pass in the sowing's field, on its date.
 pub fn Farm.passing_crops(self, sowing: Sowing) -> List<Crop> {
   claim result == @crops.filter(crop => @passes(Sowing { ..sowing, crop }))
 
-  patches = @land.patches(sowing.plot)
-  var crops = copy @crops
-  for at, treatment in @treatments {
-    invariant crops == @crops.filter(crop => @is_clear_of_first(at, Sowing { ..sowing, crop }))
-
-    proof filter_twice(
-      @crops,
-      crop => @is_clear_of_first(at, Sowing { ..sowing, crop }),
-      crop => @is_clear_of(Sowing { ..sowing, crop }, treatment),
-      crop => @is_clear_of_first(at + 1, Sowing { ..sowing, crop }),
-    )
-    soils = @exposed_soils(sowing, patches, treatment)
-    if not soils.is_empty() { crops = @allowed_crops(crops, sowing, treatment, soils) }
-  }
-
-  crops
+  last_days = @last_days(sowing)
+  @crops.filter(crop => @is_ready_after(Sowing { ..sowing, crop }, last_days))
 }
 
 // Joining or splitting fields never clears a sowing that a treatment would have stopped on a part.
@@ -293,7 +326,7 @@ pub proof fn missing_label_never_passes(
 ) {
   require treatment.plots.has(treated) and farm.land.holds(sowing.plot, treated)
   require treatment.date <= sowing.date
-  require every condition in farm.labels { condition.product != treatment.product }
+  require every condition in farm.labels.rows { condition.product != treatment.product }
   claim not farm.is_clear_of(sowing, treatment)
 
   held_ground_has_a_soil(farm.land, treated, sowing.plot)

@@ -23,7 +23,7 @@ fn farm(treated: PlotId, labels: List<Condition>) -> Farm {
     crops: ["canola"],
     land: ground,
     changes: [],
-    labels,
+    labels: Labels(labels),
     rain: record,
     treatments: [treatment],
   }

@@ -61,26 +61,87 @@ pub proof fn named_crop_is_never_other(labels: [Condition], naming: Condition, c
   }
 }
 
-fn Condition.names(self, product: Product, crop: Crop) -> Bool {
-  @product == product and @crops is :named(crops) and crops.has(crop)
+pub fn Condition.is_for_soil(self, soil: Soil) -> Bool {
+  @soils is not :named(soils) or soils.has(soil)
 }
 
-pub fn Condition.applies(
-  self,
-  labels: [Condition],
-  product: Product,
-  crop: Crop,
-  soil: Soil,
-) -> Bool {
-  claim result == is_applicable(self, labels, product, crop, soil)
+// A product, and a crop that its label names, or none for the other crops.
+type Heading = (Product, Crop?)
 
-  if @product != product { return false }
-  if @soils is :named(soils) and not soils.has(soil) { return false }
+fn Condition.headings(self) -> List<Heading> {
+  claim every heading: Heading { result.has(heading) == @is_under(heading) }
 
   match @crops {
-    :named(crops) => crops.has(crop)
-    :other => not labels.any(condition => condition.names(product, crop))
+    :named(crops) => crops.map(crop => (@product, some(crop)))
+    :other => [(@product, none)]
   }
+}
+
+spec fn Condition.is_under(self, heading: Heading) -> Bool {
+  @product == heading.0 and match heading.1 {
+    some(crop) => @crops is :named(crops) and crops.has(crop)
+    none => @crops is :other
+  }
+}
+
+// The rows of labels.csv. A farm may have thousands, so `positions` says which are under each
+// heading.
+pub type Labels { pub readonly rows: List<Condition>, positions: Map<Heading, List<Size>> }
+  claim lists_exactly(@positions, @rows)
+  claim every _, listed in @positions { not listed.is_empty() }
+
+spec fn is_listed(positions: Map<Heading, List<Size>>, heading: Heading, at: Size) -> Bool {
+  positions.get(heading) is some(listed) and listed.has(at)
+}
+
+spec fn lists_exactly(positions: Map<Heading, List<Size>>, rows: [Condition]) -> Bool {
+  every heading: Heading {
+    every at: Size {
+      is_listed(positions, heading, at) == (at < rows.size and rows[at].is_under(heading))
+    }
+  }
+}
+
+pub fn Labels.new(take rows: List<Condition>) -> Labels {
+  claim result.rows == old rows
+
+  var positions = Map<Heading, List<Size>>()
+  for at, row in rows {
+    invariant lists_exactly(positions, rows[..at])
+    invariant every _, listed in positions { not listed.is_empty() }
+
+    spec before = positions
+    headings = row.headings()
+    for done, heading in headings {
+      invariant every _, listed in positions { not listed.is_empty() }
+      invariant every other: Heading {
+        every position: Size {
+          is_listed(positions, other, position)
+            == (is_listed(before, other, position)
+              or (position == at and headings[..done].has(other)))
+        }
+      }
+
+      positions.get_or_insert(heading, []).push(at)
+    }
+  }
+
+  Labels { rows, positions }
+}
+
+// The conditions that a crop has to meet after this product, on one soil or another, in order.
+pub fn Labels.for_crop(self, product: Product, crop: Crop) -> List<read Condition> {
+  from self
+  claim every condition: Condition {
+    every soil: Soil {
+      (result.has(condition) and condition.is_for_soil(soil))
+        == (@rows.has(condition) and is_applicable(condition, @rows, product, crop, soil))
+    }
+  }
+
+  heading: Heading = if @positions.has((product, crop)) { (product, crop) } else { (product, none) }
+  listed = @positions.get(heading) else return []
+  listed.map(at => @rows[at])
 }
 
 pub spec fn have_months_passed(months: Int, treated: Date, sown: Date) -> Bool {

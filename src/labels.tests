@@ -1,5 +1,9 @@
 import ./helpers { day, lingerol, rain_record }
 
+fn Condition.applies(self, rows: [Condition], product: Product, crop: Crop, soil: Soil) -> Bool {
+  Labels(rows).for_crop(product, crop).any(found => found == self) and @is_for_soil(soil)
+}
+
 test "a condition applies to its own product, crops and soils" {
   condition = lingerol(:named(["canola", "lentils"]), :named(["sand"]), 10, 300)
   expect condition.applies([condition], "Lingerol", "lentils", "sand")

@@ -12,7 +12,7 @@ pub data Needs { time_left: TimeLeft, rain_left: Millimeters, lacks_label: Bool 
 // Whether the months of every condition that the sowing has to meet have passed by this day.
 spec fn has_enough_time(farm: Farm, sowing: Sowing, day: Date) -> Bool {
   every treatment in farm.treatments {
-    every condition in farm.labels {
+    every condition in farm.labels.rows {
       if farm.must_meet(sowing, treatment, condition) {
         have_months_passed(condition.months, treatment.date, day)
       }
@@ -23,7 +23,7 @@ spec fn has_enough_time(farm: Farm, sowing: Sowing, day: Date) -> Bool {
 // Whether every such condition would have its rain, after `more` thousandths of a millimeter.
 spec fn has_enough_rain(farm: Farm, sowing: Sowing, more: Int) -> Bool {
   every treatment in farm.treatments {
-    every condition in farm.labels {
+    every condition in farm.labels.rows {
       if farm.must_meet(sowing, treatment, condition) {
         counted_rain(farm.rain.readings, treatment.date, sowing.date) + more >= condition.rain.units
       }

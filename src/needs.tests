@@ -1,6 +1,6 @@
 import ./check { Treatment }
 import ./helpers { day, lingerol, rain_record }
-import ./labels { Condition }
+import ./labels { Condition, Labels }
 import ./land { Land }
 
 // One field is treated on each of these days, and 30 mm falls on 10 June 2026.
@@ -15,7 +15,7 @@ fn farm(labels: List<Condition>, treated: [Str]) -> Farm {
     crops: ["canola"],
     land: ground,
     changes: [],
-    labels,
+    labels: Labels(labels),
     rain: rain_record([("2026-06-10", 30)]),
     treatments,
   }

@@ -35,7 +35,7 @@ spec fn would_be_met(
 // Whether this day would meet every condition that applies to the planned sowing, in that year.
 spec fn would_be_over(farm: Farm, sowing: Sowing, year: Date, day: Date) -> Bool {
   every treatment in farm.treatments {
-    every condition in farm.labels {
+    every condition in farm.labels.rows {
       if farm.must_meet(sowing, treatment, condition) {
         would_be_met(condition, farm.rain.readings, year, treatment.date, day)
       }

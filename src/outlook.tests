@@ -1,6 +1,6 @@
 import ./check { Treatment }
 import ./helpers { day, lingerol, rain_record, record_of_totals }
-import ./labels { Months, RequiredRain }
+import ./labels { Labels, Months, RequiredRain }
 import ./land { Land }
 
 // One field is treated on this day. The days from 8 January 2027 aren't recorded yet.
@@ -11,7 +11,7 @@ fn farm(treated: Str, months: Months, needed: RequiredRain) -> Farm {
     crops: ["canola"],
     land: ground,
     changes: [],
-    labels: [lingerol(:other, :any_soil, months, needed)],
+    labels: Labels([lingerol(:other, :any_soil, months, needed)]),
     rain: rain_record([
       ("2025-01-07", 500),
       ("2025-01-08", 1),

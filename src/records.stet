@@ -3,7 +3,7 @@ import time { Date }
 import unicode
 import ./check { Farm, Sowing, Treatment }
 import ./fields { Change, FieldEntry, Fields, HistoryError, flows, ground_is_never_lost }
-import ./labels { Condition, Crops, Months, RequiredRain, Soils }
+import ./labels { Condition, Crops, Labels, Months, RequiredRain, Soils }
 import ./land { PlotId, held_ground_has_a_soil }
 import ./names { Crop, Field, Product, Soil }
 import ./rain { DailyRain, DaysCovered, Millimeters, RainRecord, Reading }
@@ -86,7 +86,7 @@ pub fn load<E>(text_of: fn(Sheet) -> Text fails E | InputError) -> Records {
     every Sheet.rows(sheet, _) returned rows {
       match sheet {
         :changes => result.farm.changes.size == rows.size
-        :labels => result.farm.labels.size == rows.size
+        :labels => result.farm.labels.rows.size == rows.size
         :treatments => result.farm.treatments.size == rows.size
         :plan => result.plan.size == rows.size
         :rain => are_read_from(result.farm.rain.readings, rows) and share_no_day(rows)
@@ -103,7 +103,7 @@ pub fn load<E>(text_of: fn(Sheet) -> Text fails E | InputError) -> Records {
     crops: known.all(:crop).map(name => Crop(name)),
     land: history.land,
     changes,
-    labels: Sheet.labels.rows(text_of(:labels)).map(row => read_condition(row, known)),
+    labels: Labels(Sheet.labels.rows(text_of(:labels)).map(row => read_condition(row, known))),
     rain: read_rain(Sheet.rain.rows(text_of(:rain))),
     treatments: Sheet.treatments.rows(text_of(:treatments))
       .map(row => read_treatment(row, known, history)),

@@ -53,7 +53,7 @@ proof fn lacking_label_is_exact(farm: Farm, sowing: Sowing, risks: [Risk], needs
 pub proof fn unmet_conditions_are_listed(farm: Farm, sowing: Sowing, risks: [Risk]) {
   require farm.has_risks(sowing, risks)
   claim every treatment in farm.treatments {
-    every condition in farm.labels {
+    every condition in farm.labels.rows {
       if farm.must_meet(sowing, treatment, condition) {
         is_met(condition, farm.rain.readings, treatment.date, sowing.date) or any risk in risks {
           risk.treatment == treatment and any unmet in risk.unmet { unmet.condition == condition }
