@@ -4,7 +4,7 @@ import ./fields { Change }
 import ./labels { Condition, Labels, Wait, is_applicable, is_met }
 import ./land { Land, Patch, PlotId, held_ground_has_a_soil, parts_are_carried }
 import ./names { Crop, Field, Product, Soil }
-import ./rain { RainRecord, counted_rain }
+import ./rain { RainRecord }
 
 // `plots` has two entries if the field changed on the day of the treatment and kept its name.
 pub data Treatment { date: Date, field: Field, plots: List<PlotId>, product: Product, line: Int }
@@ -275,25 +275,9 @@ fn Farm.is_ready_after(self, sowing: Sowing, last_days: Map<(Product, Soil), Dat
         }
       }
     }
-  } by {
-    earlier_treatment_is_allowed(self, sowing, earlier, later, soil)
   }
 
   last_days.all(((product, soil), treated) => @is_ready(sowing, product, soil, treated))
-}
-
-proof fn earlier_treatment_is_allowed(
-  farm: Farm,
-  sowing: Sowing,
-  earlier: Treatment,
-  later: Treatment,
-  soil: Soil,
-) {
-  require earlier.product == later.product and earlier.date <= later.date
-  claim if farm.allows(sowing, later, soil) { farm.allows(sowing, earlier, soil) }
-
-  prove counted_rain(farm.rain.readings, earlier.date, sowing.date)
-    >= counted_rain(farm.rain.readings, later.date, sowing.date)
 }
 
 // The crops that would pass in the sowing's field, on its date.

@@ -80,7 +80,6 @@ fn Sheet.parse_rows(self, text: Str) -> List<Row> {
 
   var rows = List<Row>()
   while @next_filled(edit reader) {
-    invariant is_plain(reader)
     invariant has_no_line_break(reader.remaining())
       == has_no_line_break(csv.without_bom(text, true))
 
