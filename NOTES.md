@@ -76,7 +76,7 @@ None.
 - A file that isn't UTF-8 is refused with the line of its first bad byte, and the advice to save it
   as "CSV UTF-8". A line ends at LF or CR LF.
 - A line break is refused even in a row that's otherwise empty, and so is a CR with no LF after it,
-  outside quotes.
+  outside quotes. A quote that's never closed is refused as such, and not as a line break.
 - The first mistake in the records stops the run, with its file and line, and no sowing is judged.
 - The report follows the order of plan.csv. An empty plan is reported as such, and exits with 0.
 

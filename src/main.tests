@@ -646,6 +646,18 @@ test "a day that's covered twice, or a wrong number of days, gives no report" wi
   expect_with_gauge("date,mm,days\n{rows}", "2026-07-10,Creek,canola", refused)
 }
 
+test "notes, empty columns and quoted cells on one line get a report" with scenarios {
+  stdout = "ok     2026-07-10  canola in Creek\n\n1 sowing checked: 0 risky, 1 ok.\n"
+  with_creek_and_house(() => {
+    labels = ",Lingerol,wheat,any,0,0\npage 4,Lingerol,canola,any,0,50\n"
+    write_file("labels.csv", "notes,product,crop,soil,months,rain_mm\n{labels}")
+    treatment = `2026-06-20,Creek,Lingerol,2,"kochia, thistle, dock, brome"`
+    write_file("treatments.csv", "date,field,product,rate,weeds\n{treatment}\n")
+    write_file("rain.csv", "date,mm,Notes,\n2026-06-22,60,\"storm, some hail\",\n")
+    expect check_plan("2026-07-10,Creek,canola") == CommandResult { stdout }
+  })
+}
+
 test "a total under a misspelled days heading doesn't pass for one day's rain" with scenarios {
   stderr = `too-soon-to-sow: rain.csv line 1: the column "days covered" wouldn't be checked; `
     + "this file takes only date,mm,days,notes\n"
