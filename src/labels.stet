@@ -65,11 +65,11 @@ pub fn Condition.is_for_soil(self, soil: Soil) -> Bool {
   @soils is not :named(soils) or soils.has(soil)
 }
 
-// A product, and a crop that its label names, or none for the other crops.
-type Heading = (Product, Crop?)
+// What a row is about: a product, and a crop that the row names, or none for the other crops.
+type Topic = (Product, Crop?)
 
-fn Condition.headings(self) -> List<Heading> {
-  claim every heading: Heading { result.has(heading) == @is_under(heading) }
+fn Condition.topics(self) -> List<Topic> {
+  claim every topic: Topic { result.has(topic) == @is_about(topic) }
 
   match @crops {
     :named(crops) => crops.map(crop => (@product, some(crop)))
@@ -77,27 +77,26 @@ fn Condition.headings(self) -> List<Heading> {
   }
 }
 
-spec fn Condition.is_under(self, heading: Heading) -> Bool {
-  @product == heading.0 and match heading.1 {
+spec fn Condition.is_about(self, topic: Topic) -> Bool {
+  @product == topic.0 and match topic.1 {
     some(crop) => @crops is :named(crops) and crops.has(crop)
     none => @crops is :other
   }
 }
 
-// The rows of labels.csv. A farm may have thousands, so `positions` says which are under each
-// heading.
-pub type Labels { pub readonly rows: List<Condition>, positions: Map<Heading, List<Size>> }
+// The rows of labels.csv. There may be thousands, so `positions` finds those about each topic.
+pub type Labels { pub readonly rows: List<Condition>, positions: Map<Topic, List<Size>> }
   claim lists_exactly(@positions, @rows)
   claim every _, listed in @positions { not listed.is_empty() }
 
-spec fn is_listed(positions: Map<Heading, List<Size>>, heading: Heading, at: Size) -> Bool {
-  positions.get(heading) is some(listed) and listed.has(at)
+spec fn is_listed(positions: Map<Topic, List<Size>>, topic: Topic, at: Size) -> Bool {
+  positions.get(topic) is some(listed) and listed.has(at)
 }
 
-spec fn lists_exactly(positions: Map<Heading, List<Size>>, rows: [Condition]) -> Bool {
-  every heading: Heading {
+spec fn lists_exactly(positions: Map<Topic, List<Size>>, rows: [Condition]) -> Bool {
+  every topic: Topic {
     every at: Size {
-      is_listed(positions, heading, at) == (at < rows.size and rows[at].is_under(heading))
+      is_listed(positions, topic, at) == (at < rows.size and rows[at].is_about(topic))
     }
   }
 }
@@ -105,24 +104,24 @@ spec fn lists_exactly(positions: Map<Heading, List<Size>>, rows: [Condition]) ->
 pub fn Labels.new(take rows: List<Condition>) -> Labels {
   claim result.rows == old rows
 
-  var positions = Map<Heading, List<Size>>()
+  var positions = Map<Topic, List<Size>>()
   for at, row in rows {
     invariant lists_exactly(positions, rows[..at])
     invariant every _, listed in positions { not listed.is_empty() }
 
     spec before = positions
-    headings = row.headings()
-    for done, heading in headings {
+    topics = row.topics()
+    for done, topic in topics {
       invariant every _, listed in positions { not listed.is_empty() }
-      invariant every other: Heading {
+      invariant every other: Topic {
         every position: Size {
           is_listed(positions, other, position)
             == (is_listed(before, other, position)
-              or (position == at and headings[..done].has(other)))
+              or (position == at and topics[..done].has(other)))
         }
       }
 
-      positions.get_or_insert(heading, []).push(at)
+      positions.get_or_insert(topic, []).push(at)
     }
   }
 
@@ -139,8 +138,8 @@ pub fn Labels.for_crop(self, product: Product, crop: Crop) -> List<read Conditio
     }
   }
 
-  heading: Heading = if @positions.has((product, crop)) { (product, crop) } else { (product, none) }
-  listed = @positions.get(heading) else return []
+  topic: Topic = if @positions.has((product, crop)) { (product, crop) } else { (product, none) }
+  listed = @positions.get(topic) else return []
   listed.map(at => @rows[at])
 }
 

@@ -49,7 +49,7 @@ pub fn Sheet.decode(self, contents: [u8]) -> Text {
 
 const line_breaks: [Str] = ["\n", "\r", "\u{85}", "\u{2028}", "\u{2029}"]
 
-// Whether no cell of this CSV holds one, by the library's own definition of its rows and cells.
+// This goes by the library's own definition of a file's rows and cells, and not by our reading.
 spec fn has_no_line_break(text: [u8]) -> Bool {
   every cells in csv.table_of(text, ',') {
     every cell in cells {
