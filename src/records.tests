@@ -11,9 +11,14 @@ fn refusal(changed: Sheet, rows: Str) -> Text {
   "accepted"
 }
 
-// Loads the example farm with other text in place of one sheet's.
+// Loads the example farm with other text in place of one sheet's. Its years of rain are left out,
+// since no other sheet depends on them, and reading them makes the generated tests slow.
 fn refusal_of_file(changed: Sheet, text: Str) -> Text {
-  _ = load(each => if each == changed { text } else { example_text(each.file_name()) }) catch e {
+  _ = load(each => match each {
+    _ if each == changed => text
+    :rain => "date,mm"
+    else => example_text(each.file_name())
+  }) catch e {
     return "{e}"
   }
 
