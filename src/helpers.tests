@@ -2,6 +2,7 @@
 import time { Date }
 import ./labels { Condition, Crops, Months, RequiredRain, Soils }
 import ./rain { DailyRain, DaysCovered, RainRecord, Reading }
+import ./sheet { InputError }
 
 pub fn day(text: Str) -> Date { Date.read(text) else panic("a test's dates are valid") }
 
@@ -31,4 +32,10 @@ pub fn example_text(file_name: Str) -> Text {
   (_, contents) =
     example_files.first_where(file => file.0 == file_name) else panic("the example has every sheet")
   contents.utf8_lossy()
+}
+
+// The message with which `read` refuses its records, or else "accepted".
+pub fn refusal<T>(read: fn() -> T fails InputError) -> Text {
+  _ = read() catch e { return "{e}" }
+  "accepted"
 }

@@ -1,20 +1,11 @@
 import random
+import ./helpers { refusal }
 
 fn only_row(cells: Str) -> Row { Sheet.changes.rows("date,from,to\n{cells}\n")[0] }
 
-fn message_for(text: Str) -> Text {
-  {
-    for row in Sheet.changes.rows(text) { _ = (row.date(), row.names("from")) }
-  } catch e {
-    return "{e}"
-  }
-
-  "accepted"
-}
-
-fn headings_error(sheet: Sheet, text: Str) -> InputError? {
-  _ = sheet.rows(text) catch e { return e }
-  none
+// Reads the text as changes.csv, down to each row's date and its names under "from".
+fn read_changes(text: Str) -> List<(Date, List<Text>)> {
+  Sheet.changes.rows(text).map(row => (row.date(), row.names("from")))
 }
 
 test "a sheet is read as a spreadsheet saves it" {
@@ -47,7 +38,7 @@ test "extra columns may share a heading, and an empty row may have any width" {
     ",\ndate,mm\n2026-06-01,4.5\n",
   )
   expect Sheet.rain.rows(text).map(row => row.text("mm")) == ["4.5"]
-  expect message_for("date,flag,from,to,flag\n2026-03-01,,A,B,E\n") == "accepted"
+  expect refusal(() => read_changes("date,flag,from,to,flag\n2026-03-01,,A,B,E\n")) == "accepted"
 }
 
 test "a sheet's rows are the same whatever columns and empty rows lie among them" (seed: u64) {
@@ -82,9 +73,9 @@ test "a sheet's rows are the same whatever columns and empty rows lie among them
 }
 
 test "a sheet is refused if it's unclear which cell to read" {
-  expect message_for("date,from,to,{each("from", " From")}\n")
+  expect refusal(() => read_changes("date,from,to,{each("from", " From")}\n"))
     == "changes.csv line 1: two columns have the same name"
-  expect message_for("date,from,to\n2026-03-01,{each("A", "A,B,C")}\n")
+  expect refusal(() => read_changes("date,from,to\n2026-03-01,{each("A", "A,B,C")}\n"))
     == "changes.csv line 2: a row has a different number of cells than the header"
 }
 
@@ -97,12 +88,12 @@ test "a numbered column is refused with advice that suits it" {
     (Sheet.rain, "Days 2", `give each reading one number of days, under "days"`),
   )
   message = "the column \"{heading}\" wouldn't be checked; {advice}, and remove the column"
-  expect headings_error(sheet, "\n{sheet.columns},{heading}\n")
-    == InputError { sheet, line: 2, message }
+  expect refusal(() => sheet.rows("\n{sheet.columns},{heading}\n"))
+    == "{sheet.file_name()} line 2: {message}"
 }
 
 test "columns that are all numbered get the same advice" {
-  expect message_for("date,from 1,from 2,to\n")
+  expect refusal(() => read_changes("date,from 1,from 2,to\n"))
     .contains(`"from 1" wouldn't be checked; list a change's fields`)
 }
 
@@ -126,11 +117,11 @@ test "a mistake is reported with its file and line" {
     ("2026-03-01,A; a,B", `"a" is listed twice`),
     ("2026-03-01,\"A,B", "a quote isn't closed"),
   )
-  expect message_for("date,from,to\n{row}\n") == "changes.csv line 2: {message}"
+  expect refusal(() => read_changes("date,from,to\n{row}\n")) == "changes.csv line 2: {message}"
 }
 
 test "a missing column is refused even if there are no rows" {
-  expect message_for(each("", "from,to\n", "2026-03-01,A,B\n"))
+  expect refusal(() => read_changes(each("", "from,to\n", "2026-03-01,A,B\n")))
     == `changes.csv line 1: there's no "date" column; the first row needs date,from,to`
 }
 
@@ -140,7 +131,7 @@ test "rows that two ditto marks would hide inside a cell are refused" {
     "date,notes,from,to\r\n2026-03-01,\",A,B\r\n\r\n2026-04-01,x,C,D\r\n2026-05-01,\",E,F\r\n",
     "notes,date,from,to\n\"tall,2026-03-01,A,B\nweeds 4\",2026-04-01,C,D\n",
   )
-  expect message_for(text)
+  expect refusal(() => read_changes(text))
     == "changes.csv line 2: a cell in this row holds a line break; "
       + "keep each cell on one line, and remove any stray quotes, such as ditto marks"
 }
@@ -154,7 +145,7 @@ test "stray quotes are refused beside a comma, in a heading, or in a short row" 
     "date,from,to,by,notes\n2026-03-01,A,B,\"\n2026-04-01,C,D,\",sold\n",
     "notes,date,from,to,by\n\",2026-03-01,A,B\n\",2026-04-01,C,D,me\n",
   )
-  expect message_for(text).contains("line break")
+  expect refusal(() => read_changes(text)).contains("line break")
 }
 
 test "whatever quotes are in the notes, every row is read or the sheet is refused" {
@@ -199,9 +190,9 @@ test "however short its rows are, each line is read as a row or the sheet is ref
 
 test "a note can be quoted, but only on one line" {
   start = "date,from,to,notes\n2026-03-01,A,B"
-  expect message_for("{start},\"a, b, c, d\"\n") == "accepted"
+  expect refusal(() => read_changes("{start},\"a, b, c, d\"\n")) == "accepted"
   note = each("sold\nin spring", "fence moved,\nby us, in spring", "sow early\rif it is dry")
-  expect message_for("{start},\"{note}\"\n")
+  expect refusal(() => read_changes("{start},\"{note}\"\n"))
     .contains("line 2: a cell in this row holds a line break")
 }
 
@@ -212,7 +203,7 @@ test "a line break is reported ahead of the mistakes that it leads to" {
     "2026-03-01,\"A\nB\",\"C",
     "2026-03-01,A,B\u{2028}2026-04-01,C,D",
   )
-  expect message_for("date,from,to\n\n{row}\n")
+  expect refusal(() => read_changes("date,from,to\n\n{row}\n"))
     .contains("line 3: a cell in this row holds a line break")
 }
 
@@ -224,16 +215,18 @@ test "a heading of several lines is refused in any column" {
     cells.join(",")
   })
 
-  expect message_for(lines.join("\n")).contains("line 1: a cell in this row holds a line break")
+  expect refusal(() => read_changes(lines.join("\n")))
+    .contains("line 1: a cell in this row holds a line break")
 }
 
 test "rain.csv may have one column of days, or none" {
   expect Sheet.rain.rows(" Days ,date,mm\n 4 ,2026-07-06,18\n")[0].text("days") == "4"
   expect not Sheet.rain.rows("date,mm\n2026-07-06,18\n")[0].has_column("days")
-  expect headings_error(:rain, "date,mm,days,DAYS\n")?.message == "two columns have the same name"
-  expect headings_error(:rain, "date,mm,days,days 2\n") is some(refused)
-    and refused.message.starts_with(`the column "days 2" wouldn't be checked`)
-  expect headings_error(:plan, "date,field,crop,days,days,days 2\n") is none
+  expect refusal(() => Sheet.rain.rows("date,mm,days,DAYS\n"))
+    == "rain.csv line 1: two columns have the same name"
+  expect refusal(() => Sheet.rain.rows("date,mm,days,days 2\n"))
+    .starts_with(`rain.csv line 1: the column "days 2" wouldn't be checked`)
+  expect refusal(() => Sheet.plan.rows("date,field,crop,days,days,days 2\n")) == "accepted"
 }
 
 test "a line break is refused beside a column of days too" {
@@ -242,5 +235,5 @@ test "a line break is refused beside a column of days too" {
     "notes,date,mm,days\n\",2026-07-01,5\n\",2026-07-06,18,4\n",
     "days,notes,date,mm\n,\",2026-07-01,5\n4,\",2026-07-06,18\n",
   )
-  expect headings_error(:rain, text) is some(e) and e.message.contains("line break")
+  expect refusal(() => Sheet.rain.rows(text)).contains("line break")
 }
