@@ -1,6 +1,17 @@
 // These tests run the real main on a simulated machine.
 import server/scenarios { CommandResult, run_command, start_command, write_file }
+import ./folder { Folder }
 import ./helpers { day, example_files, example_text }
+
+// Runs the command on a machine whose working folder has these files.
+pub fn run(farm: Folder, arguments: Str = ".") -> CommandResult {
+  var outcome: CommandResult? = none
+  scenarios.run(main, autostart: false, files: farm.files(), () => {
+    outcome = run_command(arguments)
+  })
+
+  outcome else panic("the scene has run")
+}
 
 // Runs a test's commands on a machine whose working folder has the example farm.
 fn with_example(scene: fn()) {
@@ -12,19 +23,6 @@ fn add_rows(file_name: Str, rows: Str) { write_file(file_name, example_text(file
 fn check_plan(rows: Str) -> CommandResult {
   write_file("plan.csv", "date,field,crop\n{rows}")
   run_command(".")
-}
-
-// Runs a test's commands on a farm of two fields, with these rows of changes and treatments.
-fn with_north_and_strip(changes: Str, treatments: Str, scene: fn()) {
-  with_example(() => {
-    write_file("fields.csv", "field,soil\nNorth,clay\nStrip,clay\n")
-    write_file("changes.csv", "date,from,to\n{changes}")
-    labels = "Lingerol,canola,any,12,100\nLingerol,wheat,any,0,0\nQuickfade,other,any,0,0\n"
-    write_file("labels.csv", "product,crop,soil,months,rain_mm\n{labels}")
-    write_file("treatments.csv", "date,field,product\n{treatments}")
-    write_file("rain.csv", "date,mm\n2026-07-01,40\n")
-    scene()
-  })
 }
 
 // Runs a test's commands on a farm whose Creek had Lingerol in June 2026, and 60 mm since.
@@ -138,97 +136,6 @@ test "the days and rain that the report asks for are just enough" with scenarios
     expect check_plan("2027-06-11,Home Block,canola") == CommandResult {
       stdout: "ok     2027-06-11  canola in Home Block\n\n1 sowing checked: 0 risky, 1 ok.\n",
     }
-  })
-}
-
-test "the report warns if waiting would run into a later treatment or join" with scenarios {
-  (file_name, row) = each(
-    ("treatments.csv", "2027-05-01,Home Block,Lingerol"),
-    ("changes.csv", "2027-05-01,Home Block; Long Acre,Home Block"),
-  )
-  with_example(() => {
-    add_rows("rain.csv", "2027-01-01,100")
-    add_rows(file_name, row)
-    planned = check_plan("2027-04-20,Home Block,canola").stdout
-    expect planned.contains("needs 52 more days\n")
-    expect planned.contains("later treatment or change, so check again with the new date\n")
-    expect check_plan("2027-06-11,Home Block,canola").exit_code == 1
-  })
-}
-
-test "a plan with last year's dates shows what its ok left out" with scenarios {
-  stdout = """
-    ok     2026-04-20  canola in Creek
-      not counted: Lingerol, applied to Creek on 2026-06-11, after the sowing (treatments.csv line 3)
-      not counted: Creek changes on 2026-12-15, after the sowing (changes.csv line 3)
-
-    1 sowing checked: 0 risky, 1 ok.
-
-    """
-  with_example(() => {
-    expect check_plan("2026-04-20,Creek,canola") == CommandResult { stdout }
-  })
-}
-
-test "an ok shows its own field's later treatments, in the order of their rows" with scenarios {
-  treatments = """
-    2062-06-11,North,Lingerol
-    2027-04-21,North,Quickfade
-    2027-04-20,North,Quickfade
-    2027-05-01,Strip,Lingerol
-    """
-  stdout = """
-    ok     2027-04-20  canola in North
-      not counted: Lingerol, applied to North on 2062-06-11, after the sowing (treatments.csv line 2)
-      not counted: Quickfade, applied to North on 2027-04-21, after the sowing (treatments.csv line 3)
-
-    1 sowing checked: 0 risky, 1 ok.
-
-    """
-  with_north_and_strip("", treatments, () => {
-    expect check_plan("2027-04-20,North,canola") == CommandResult { stdout }
-  })
-}
-
-test "an ok shows records up to the day of its field's next change" with scenarios {
-  changes = "2028-03-01,North,North; Strip\n2026-12-15,North; Strip,North"
-  treatments = "2026-06-11,North,Lingerol\n2026-12-15,North,Quickfade\n2026-12-16,North,Quickfade"
-  stdout = """
-    ok     2026-04-20  canola in North
-      not counted: Lingerol, applied to North on 2026-06-11, after the sowing (treatments.csv line 2)
-      not counted: Quickfade, applied to North on 2026-12-15, after the sowing (treatments.csv line 3)
-      not counted: North changes on 2026-12-15, after the sowing (changes.csv line 3)
-    ok     2026-04-20  canola in Strip
-      not counted: Strip changes on 2026-12-15, after the sowing (changes.csv line 3)
-    ok     2028-03-01  wheat in North
-
-    3 sowings checked: 0 risky, 3 ok.
-
-    """
-  with_north_and_strip(changes, treatments, () => {
-    expect check_plan("2026-04-20,North,canola\n2026-04-20,Strip,canola\n2028-03-01,North,wheat")
-      == CommandResult { stdout }
-  })
-}
-
-test "a risky sowing gets no lines for what wasn't counted" with scenarios {
-  stdout = """
-    RISKY  2027-04-20  canola in North: needs 52 more days and 60 mm more rain
-      Lingerol, applied to North on 2026-06-11 (treatments.csv line 2)
-        the label asks for 12 months and 100 mm (labels.csv line 2)
-          52 days short: the months end on 2027-06-11
-          60 mm short: 40 mm counted, 19 readings missing, 292 days not yet recorded
-      this ground has a later treatment or change, so check again with the new date
-    ok     2027-04-20  wheat in North
-      not counted: Quickfade, applied to North on 2027-05-20, after the sowing (treatments.csv line 3)
-    ok     2027-04-20  canola in Strip
-
-    3 sowings checked: 1 risky, 2 ok.
-
-    """
-  with_north_and_strip("", "2026-06-11,North,Lingerol\n2027-05-20,North,Quickfade", () => {
-    expect check_plan("2027-04-20,North,canola\n2027-04-20,North,wheat\n2027-04-20,Strip,canola")
-      == CommandResult { exit_code: 1, stdout }
   })
 }
 
