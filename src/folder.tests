@@ -22,6 +22,41 @@ pub const example = Folder {
   plan: example_text("plan.csv"),
 }
 
+// Files that the farms of several subjects share. The crops are in neither alphabetical order nor
+// one case, which shows that the report follows names.csv.
+pub const five_crops = """
+  kind,name
+  soil,sand; clay
+  crop,wheat; canola; Barley; lentils; oats
+  product,Lingerol; Duramet
+
+  """
+
+pub const creek_and_house = "field,soil\nCreek,sand\nHouse,clay\n"
+pub const creek_treated_on_11_june = "date,field,product\n2026-06-11,Creek,Lingerol"
+
+pub const lingerol_label = """
+  product,crop,soil,months,rain_mm
+  Lingerol,canola,any,9,100
+  Lingerol,Barley; wheat,any,0,0
+  Lingerol,lentils,any,12,0
+
+  """
+
+// 60 mm of it fell after 11 June 2026.
+pub const four_years_of_rain = """
+  date,mm
+  2023-01-08,0
+  2023-02-01,10
+  2023-06-15,30
+  2024-05-01,45
+  2025-04-20,40
+  2026-03-10,40
+  2026-07-01,60
+  2027-01-07,0
+  2027-01-08,
+  """
+
 pub fn Folder.files(self) -> List<(Str, [u8])> {
   [
     ("names.csv", @names),
