@@ -26,7 +26,7 @@ pub fn lingerol(crops: Crops, soils: Soils, months: Months, rain: RequiredRain) 
 }
 
 // The name and contents of each file of the farm that README.md shows.
-pub const example_files: [(Str, [u8])] = embed "../example/"
+const example_files: [(Str, [u8])] = embed "../example/"
 
 pub fn example_text(file_name: Str) -> Text {
   (_, contents) =
