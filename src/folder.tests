@@ -22,8 +22,34 @@ pub const example = Folder {
   plan: example_text("plan.csv"),
 }
 
-// Files that the farms of several subjects share. The crops are in neither alphabetical order nor
-// one case, which shows that the report follows names.csv.
+pub const three_crops = """
+  kind,name
+  soil,clay; sand
+  crop,wheat; canola; lentils
+  product,Lingerol; Duramet
+
+  """
+
+// Ridge had Lingerol, and was then split into East and West. East had Duramet after that.
+pub fn split_ridge(sowings: Str, readings: Str = "") -> Folder {
+  Folder {
+    names: three_crops,
+    fields: "field,soil\nRidge,clay\nEast,\nWest,\n",
+    changes: "date,from,to\n2026-06-01,Ridge,East; West\n",
+    labels: """
+      product,crop,soil,months,rain_mm
+      Lingerol,canola,any,12,0
+      Lingerol,other,any,0,0
+      Duramet,other,any,10,0
+
+      """,
+    treatments: "date,field,product\n2026-05-01,Ridge,Lingerol\n2026-07-10,East,Duramet\n",
+    rain: "date,mm\n{readings}",
+    plan: "date,field,crop\n{sowings}",
+  }
+}
+
+// These are in no order, and one has a capital, which shows that the report follows names.csv.
 pub const five_crops = """
   kind,name
   soil,sand; clay

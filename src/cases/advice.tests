@@ -2,6 +2,7 @@
 import server/scenarios { CommandResult }
 import ../folder {
   Folder, creek_and_house, creek_treated_on_11_june, five_crops, four_years_of_rain, lingerol_label,
+  split_ridge, three_crops,
 }
 import ../helpers { day }
 import ../main { run }
@@ -103,6 +104,39 @@ test "advice goes by every condition that a joined field inherits" with scenario
 
     1 sowing checked: 1 risky, 0 ok.
     The outlook fills the days from 2027-01-08 with the rain of 4 past years, 1,453 readings missing.
+
+    """
+  expect advise(farm) == CommandResult { exit_code: 1, stdout }
+}
+
+test "a crop is offered only once it passes on each soil of a joined field" with scenarios {
+  farm = Folder {
+    names: three_crops,
+    fields: "field,soil\nCreek,clay\nHouse,sand\nBlock,\n",
+    changes: "date,from,to\n2026-12-15,Creek; House,Block\n",
+    labels: """
+      product,crop,soil,months,rain_mm
+      Lingerol,canola,sand,10,0
+      Lingerol,lentils,sand,24,0
+      Lingerol,lentils,clay,6,0
+      Lingerol,other,any,0,0
+
+      """,
+    treatments: "date,field,product\n2025-06-11,House,Lingerol\n2026-06-11,Creek,Lingerol\n",
+    plan: "date,field,crop\n2027-04-20,Block,canola\n2027-06-11,Block,canola\n",
+  }
+
+  stdout = """
+    RISKY  2027-04-20  canola in Block: needs a missing label condition
+      Lingerol, applied to Creek on 2026-06-11 (treatments.csv line 3)
+        labels.csv has no condition for canola on clay, so the wait is unknown
+      could sow instead: wheat
+    RISKY  2027-06-11  canola in Block: needs a missing label condition
+      Lingerol, applied to Creek on 2026-06-11 (treatments.csv line 3)
+        labels.csv has no condition for canola on clay, so the wait is unknown
+      could sow instead: wheat; lentils
+
+    2 sowings checked: 2 risky, 0 ok.
 
     """
   expect advise(farm) == CommandResult { exit_code: 1, stdout }
@@ -276,4 +310,8 @@ test "a reading on the calendar's last day leaves no date for laid rain" with sc
 
     """
   expect advise(farm) == CommandResult { exit_code: 1, stdout }
+}
+
+test "an empty plan gets no advice" with scenarios {
+  expect advise(split_ridge("")) == CommandResult { stdout: "The plan has no sowings.\n" }
 }

@@ -2,7 +2,7 @@
 import server/scenarios { CommandResult }
 import ../folder {
   Folder, creek_and_house, creek_treated_on_11_june, example, five_crops, four_years_of_rain,
-  lingerol_label,
+  lingerol_label, split_ridge,
 }
 import ../main { run }
 
@@ -108,5 +108,12 @@ test "two ditto marks don't hide the treatment between them" with scenarios {
 
   stderr = "too-soon-to-sow: treatments.csv line 2: a cell in this row holds a line break; "
     + "keep each cell on one line, and remove any stray quotes, such as ditto marks\n"
+  expect run(farm) == CommandResult { exit_code: 2, stderr }
+}
+
+test "a station's code is refused even if no sowing needs rain" with scenarios {
+  farm = split_ridge("2027-04-20,West,lentils\n", readings: "2026-07-01,999.9\n")
+  stderr = `too-soon-to-sow: rain.csv line 2: mm is "999.9", but should be `
+    + "0 to 998.999 with up to 3 decimal places, or empty if it's missing\n"
   expect run(farm) == CommandResult { exit_code: 2, stderr }
 }
