@@ -1,6 +1,8 @@
 // Short ways to write the values that several modules' tests need.
 import time { Date }
-import ./labels { Condition, Crops, Months, RequiredRain, Soils }
+import ./check { Farm, Sowing, Treatment }
+import ./labels { Condition, Crops, Labels, Months, RequiredRain, Soils }
+import ./land { Land }
 import ./rain { DailyRain, DaysCovered, RainRecord, Reading }
 import ./sheet { InputError }
 
@@ -23,6 +25,30 @@ pub fn record_of_totals(readings: [(Str, DailyRain, DaysCovered)]) -> RainRecord
 
 pub fn lingerol(crops: Crops, soils: Soils, months: Months, rain: RequiredRain) -> Condition {
   Condition { product: "Lingerol", crops, soils, months, rain, line: 2 }
+}
+
+// Land with one field, Creek, which is plot 0 and has clay.
+fn creek() -> Land {
+  var land = Land()
+  _ = land.add([], ["clay"])
+  land
+}
+
+pub fn lingerol_on_creek(date: Str) -> Treatment {
+  Treatment { date: day(date), field: "Creek", plots: [0], product: "Lingerol", line: 2 }
+}
+
+pub fn canola_in_creek(date: Str) -> Sowing {
+  Sowing { date: day(date), field: "Creek", plot: 0, crop: "canola" }
+}
+
+pub fn farm_with(
+  treatments: List<Treatment>,
+  labels: List<Condition>,
+  rain: RainRecord,
+  land: Land = creek(),
+) -> Farm {
+  Farm { crops: ["canola"], land, changes: [], labels: Labels(labels), rain, treatments }
 }
 
 // The name and contents of each file of the farm that README.md shows.

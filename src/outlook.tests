@@ -1,73 +1,64 @@
-import ./check { Treatment }
-import ./helpers { day, lingerol, rain_record, record_of_totals }
-import ./labels { Labels, Months, RequiredRain }
-import ./land { Land }
+import ./helpers {
+  canola_in_creek, day, farm_with, lingerol, lingerol_on_creek, rain_record, record_of_totals,
+}
+import ./labels { Months, RequiredRain }
 
-// One field is treated on this day. The days from 8 January 2027 aren't recorded yet.
-fn farm(treated: Str, months: Months, needed: RequiredRain) -> Farm {
-  var ground = Land()
-  plot = ground.add([], ["clay"])
-  Farm {
-    crops: ["canola"],
-    land: ground,
-    changes: [],
-    labels: Labels([lingerol(:other, :any_soil, months, needed)]),
-    rain: rain_record([
-      ("2025-01-07", 500),
-      ("2025-01-08", 1),
-      ("2025-03-10", 20),
-      ("2026-01-08", 2),
-      ("2026-03-11", 10),
-      ("2026-07-01", 60),
-      ("2027-01-07", 4),
-    ]),
-    treatments: [
-      Treatment { date: day(treated), field: "Creek", plots: [plot], product: "Lingerol", line: 2 },
-    ],
-  }
+// The days from 8 January 2027 aren't recorded yet.
+fn two_years() -> RainRecord {
+  rain_record([
+    ("2025-01-07", 500),
+    ("2025-01-08", 1),
+    ("2025-03-10", 20),
+    ("2026-01-08", 2),
+    ("2026-03-11", 10),
+    ("2026-07-01", 60),
+    ("2027-01-07", 4),
+  ])
 }
 
-fn canola(date: Str) -> Sowing {
-  Sowing { date: day(date), field: "Creek", plot: 0, crop: "canola" }
+fn waiting(treated: Str, months: Months, needed: RequiredRain) -> Farm {
+  label = lingerol(:other, :any_soil, months, needed)
+  farm_with([lingerol_on_creek(treated)], [label], two_years())
 }
 
 fn end_in(year: Str, treated: Farm, sown: Str) -> Date? {
-  end_of_wait(treated, canola(sown), treated.risks(canola(sown)), day(year))
+  sowing = canola_in_creek(sown)
+  end_of_wait(treated, sowing, treated.risks(sowing), day(year))
 }
 
 test "laid rain adds to the real readings, and counts from the day after it falls" {
-  expect end_in("2025-01-08", farm("2026-06-11", 0, 65), "2027-01-01") == day("2027-01-09")
-  expect end_in("2025-01-08", farm("2026-06-11", 0, 65.001), "2027-01-01") == day("2027-03-11")
+  expect end_in("2025-01-08", waiting("2026-06-11", 0, 65), "2027-01-01") == day("2027-01-09")
+  expect end_in("2025-01-08", waiting("2026-06-11", 0, 65.001), "2027-01-01") == day("2027-03-11")
 }
 
 test "real rain after the planned date can end the wait" {
-  expect end_in("2025-01-08", farm("2026-06-11", 0, 60), "2026-06-20") == day("2026-07-02")
-  expect end_in("2025-01-08", farm("2026-06-11", 0, 64), "2026-06-20") == day("2027-01-08")
+  expect end_in("2025-01-08", waiting("2026-06-11", 0, 60), "2026-06-20") == day("2026-07-02")
+  expect end_in("2025-01-08", waiting("2026-06-11", 0, 64), "2026-06-20") == day("2027-01-08")
 }
 
 test "the wait isn't over before the planned date, or before the months end" {
-  expect end_in("2025-01-08", farm("2026-06-11", 0, 65), "2027-04-20") == day("2027-04-20")
-  expect end_in("2025-01-08", farm("2026-06-11", 12, 65), "2027-04-20") == day("2027-06-11")
-  expect end_in("2025-01-08", farm("2026-06-11", 100_000, 65), "2027-04-20") is none
+  expect end_in("2025-01-08", waiting("2026-06-11", 0, 65), "2027-04-20") == day("2027-04-20")
+  expect end_in("2025-01-08", waiting("2026-06-11", 12, 65), "2027-04-20") == day("2027-06-11")
+  expect end_in("2025-01-08", waiting("2026-06-11", 100_000, 65), "2027-04-20") is none
 }
 
 test "rain that's laid on or before the day of a treatment doesn't count" {
-  expect end_in("2025-01-08", farm("2027-03-09", 0, 2), "2027-03-10") == day("2027-03-11")
-  expect end_in("2025-01-08", farm("2027-03-10", 0, 2), "2027-03-10") == day("2028-01-09")
+  expect end_in("2025-01-08", waiting("2027-03-09", 0, 2), "2027-03-10") == day("2027-03-11")
+  expect end_in("2025-01-08", waiting("2027-03-10", 0, 2), "2027-03-10") == day("2028-01-09")
 }
 
 test "the record runs on through the later years, and then gives nothing" {
-  expect end_in("2025-01-08", farm("2026-06-11", 0, 161), "2027-04-20") == day("2029-01-07")
-  expect end_in("2025-01-08", farm("2026-06-11", 0, 161.001), "2027-04-20") is none
-  expect end_in("2026-01-08", farm("2026-06-11", 0, 9_223_372_036_854_775.807), "2027-04-20")
+  expect end_in("2025-01-08", waiting("2026-06-11", 0, 161), "2027-04-20") == day("2029-01-07")
+  expect end_in("2025-01-08", waiting("2026-06-11", 0, 161.001), "2027-04-20") is none
+  expect end_in("2026-01-08", waiting("2026-06-11", 0, 9_223_372_036_854_775.807), "2027-04-20")
     is none
 }
 
 fn prospects_of(needed: RequiredRain, sown: Str) -> List<(Text, Int)> {
-  treated = farm("2026-06-11", 0, needed)
+  treated = waiting("2026-06-11", 0, needed)
   years = ["2026-01-08", "2025-01-08"].map(day)
-  prospects(treated, canola(sown), treated.risks(canola(sown)), years)
-    .map(each => ("{each.date}", each.years))
+  sowing = canola_in_creek(sown)
+  prospects(treated, sowing, treated.risks(sowing), years).map(each => ("{each.date}", each.years))
 }
 
 test "each date is given once, and a share that's never reached is left out" {
@@ -81,7 +72,7 @@ test "each date is given once, and a share that's never reached is left out" {
 // The label asks for 30 mm, and the gauge showed that much for 1 to 10 July 2026.
 fn farm_with_total(treated: Str) -> Farm {
   rain = record_of_totals([("2026-01-08", 0, 1), ("2026-07-10", 30, 10), ("2027-01-07", 0, 1)])
-  Farm { ..farm(treated, 0, 30), rain }
+  farm_with([lingerol_on_creek(treated)], [lingerol(:other, :any_soil, 0, 30)], rain)
 }
 
 test "a real total ends a wait only if it began after the treatment" {

@@ -322,14 +322,14 @@ test "the report agrees with a model that follows each piece of ground" (seed: u
   expect real_report(world, plan) == expected_report(world, plan)
 }
 
-test "so does the report with advice" (seed: u64) {
+test "the report with advice agrees with the model" (seed: u64) {
   var rng = random.new(seed)
   (world, plan) = random_farm_with_past(edit rng)
   expect real_report(world, plan, with_advice: true)
     == expected_report(world, plan, with_advice: true)
 }
 
-test "so do both, when readings cover several days" (seed: u64, with_advice: Bool) {
+test "the report agrees with the model on totals of several days" (seed: u64, with_advice: Bool) {
   var rng = random.new(seed)
   (world, plan) = random_farm_with_totals(edit rng)
   expect real_report(world, plan, with_advice) == expected_report(world, plan, with_advice)
