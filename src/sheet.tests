@@ -13,6 +13,8 @@ test "a sheet is read as a spreadsheet saves it" {
     Sheet.rain.rows("\u{feff}Notes, MM ,Date\r\n,,\r\n\r\n\"hail, then rain\", 4.5 ,2026-06-01\r\n")
   expect rows.size == 1 and rows[0].line == 4
   expect rows[0].text("mm") == "4.5" and "{rows[0].date()}" == "2026-06-01"
+  expect refusal(() => read_changes("date,from,to,notes\n2026-03-01,A,B,\"a, b, c, d\"\n"))
+    == "accepted"
 }
 
 test "UTF-8 is decoded as it is" (text: Text) { expect Sheet.plan.decode(text) == text }
@@ -125,100 +127,6 @@ test "a missing column is refused even if there are no rows" {
     == `changes.csv line 1: there's no "date" column; the first row needs date,from,to`
 }
 
-test "rows that two ditto marks would hide inside a cell are refused" {
-  text = each(
-    "date,from,to,notes\n2026-03-01,A,B,\"\n2026-04-01,C,D,\"\n",
-    "date,notes,from,to\r\n2026-03-01,\",A,B\r\n\r\n2026-04-01,x,C,D\r\n2026-05-01,\",E,F\r\n",
-    "notes,date,from,to\n\"tall,2026-03-01,A,B\nweeds 4\",2026-04-01,C,D\n",
-  )
-  expect refusal(() => read_changes(text))
-    == "changes.csv line 2: a cell in this row holds a line break; "
-      + "keep each cell on one line, and remove any stray quotes, such as ditto marks"
-}
-
-test "stray quotes are refused beside a comma, in a heading, or in a short row" {
-  text = each(
-    "date,from,to,notes\n2026-03-01,A,B,\"calm, dry\n2026-04-01,C,D,\"\n",
-    "date,from,to,notes\n2026-03-01,A,B,\"\n2026-04-01,C,D,thistle, 4\"\n",
-    "date,from,to,notes\n2026-03-01,A,B,\"sold\n2026-04-01,C,D,\nin spring\"\n",
-    "date,from,to,\"notes\n2026-04-01,C,D,weeds 4\"\n",
-    "date,from,to,by,notes\n2026-03-01,A,B,\"\n2026-04-01,C,D,\",sold\n",
-    "notes,date,from,to,by\n\",2026-03-01,A,B\n\",2026-04-01,C,D,me\n",
-  )
-  expect refusal(() => read_changes(text)).contains("line break")
-}
-
-test "whatever quotes are in the notes, every row is read or the sheet is refused" {
-  notes = ["dry", `"`, `"calm`, `"calm, dry`, `4"`, `thistle, 4"`, `"calm, dry"`]
-  notes_at = each(0..=3)
-  lines = each(
-    ["date,from,to", "2026-03-01,A,B", "2026-04-01,C,D"],
-    ["date,from,to,by", "2026-03-01,A,B", "2026-04-01,C,D,me"],
-    ["date,from,to,by", "2026-03-01,A,B,me", "2026-04-01,C,D"],
-  )
-  has_short_row = lines.any(line => line.count(",") < lines[0].count(","))
-  var text = ""
-  for line in lines {
-    var cells = line.split(',').list()
-    cells.insert(notes_at, notes[each(0..notes.size)])
-    text += cells.join(",") + "\n"
-  }
-
-  rows = Sheet.changes.rows(text) catch _ {
-    expect has_short_row or text.lines().any(line => line.count(`"`) == 1)
-    return
-  }
-
-  expect rows.map(row => "{row.date()} {row.text("from")} {row.text("to")}")
-    == ["2026-03-01 A B", "2026-04-01 C D"]
-}
-
-test "however short its rows are, each line is read as a row or the sheet is refused" {
-  notes = ["dry", `"`, `"calm`, `4"`, `"calm, dry"`]
-  var text = "date,from,to,rate,by,notes\n"
-  for start in ["2026-03-01,A,B", "2026-04-01,C,D"] {
-    text += start + ",x".repeat(each(0..=2)) + ",{notes[each(0..notes.size)]}\n"
-  }
-
-  rows = Sheet.changes.rows(text) catch _ {
-    expect text.count(",x") < 4 or text.lines().any(line => line.count(`"`) == 1)
-    return
-  }
-
-  expect rows.map(row => (row.line, row.text("from"))) == [(2, "A"), (3, "C")]
-}
-
-test "a note can be quoted, but only on one line" {
-  start = "date,from,to,notes\n2026-03-01,A,B"
-  expect refusal(() => read_changes("{start},\"a, b, c, d\"\n")) == "accepted"
-  note = each("sold\nin spring", "fence moved,\nby us, in spring", "sow early\rif it is dry")
-  expect refusal(() => read_changes("{start},\"{note}\"\n"))
-    .contains("line 2: a cell in this row holds a line break")
-}
-
-test "a line break is reported ahead of the mistakes that it leads to" {
-  row = each(
-    "2026-03-01,A,\"\n2026-04-01,C,\"D, E\"",
-    "2026-03-01,\"A\nB\",C\rD",
-    "2026-03-01,\"A\nB\",\"C",
-    "2026-03-01,A,B\u{2028}2026-04-01,C,D",
-  )
-  expect refusal(() => read_changes("date,from,to\n\n{row}\n"))
-    .contains("line 3: a cell in this row holds a line break")
-}
-
-test "a heading of several lines is refused in any column" {
-  notes_at = each(0..=3)
-  lines = ["date,from,to", "2026-03-01,A,B"].map(line => {
-    var cells = line.split(',').list()
-    cells.insert(notes_at, "\"sold, at last\nin spring\"")
-    cells.join(",")
-  })
-
-  expect refusal(() => read_changes(lines.join("\n")))
-    .contains("line 1: a cell in this row holds a line break")
-}
-
 test "rain.csv may have one column of days, or none" {
   expect Sheet.rain.rows(" Days ,date,mm\n 4 ,2026-07-06,18\n")[0].text("days") == "4"
   expect not Sheet.rain.rows("date,mm\n2026-07-06,18\n")[0].has_column("days")
@@ -229,11 +137,102 @@ test "rain.csv may have one column of days, or none" {
   expect refusal(() => Sheet.plan.rows("date,field,crop,days,days,days 2\n")) == "accepted"
 }
 
-test "a line break is refused beside a column of days too" {
-  text = each(
+// The text with a cell put into each of its lines, at the same position.
+fn with_cell(lines: [Str], at: Int, cell_for_line: fn() -> Str) -> Text {
+  var text = List<Text>()
+  for line in lines {
+    var cells = line.split(',').list()
+    cells.insert(at, cell_for_line())
+    text.push(cells.join(","))
+  }
+
+  text.join("\n")
+}
+
+fn expect_line_break(sheet: Sheet, line: Int, text: Str) {
+  expect refusal(() => sheet.rows(text))
+    == "{sheet.file_name()} line {line}: a cell in this row holds a line break; "
+      + "keep each cell on one line, and remove any stray quotes, such as ditto marks"
+}
+
+test "a cell or heading with a line break is refused, with the line where its row begins" {
+  in_first_row = [
+    // Stray quotes in one column of notes, which may have commas too.
+    "date,from,to,notes\n2026-03-01,A,B,\"\n2026-04-01,C,D,\"\n",
+    "date,notes,from,to\r\n2026-03-01,\",A,B\r\n\r\n2026-04-01,x,C,D\r\n2026-05-01,\",E,F\r\n",
+    "notes,date,from,to\n\"tall,2026-03-01,A,B\nweeds 4\",2026-04-01,C,D\n",
+    "date,from,to,notes\n2026-03-01,A,B,\"calm, dry\n2026-04-01,C,D,\"\n",
+    "date,from,to,notes\n2026-03-01,A,B,\"\n2026-04-01,C,D,thistle, 4\"\n",
+    "date,from,to,notes\n2026-03-01,A,B,\"sold\n2026-04-01,C,D,\nin spring\"\n",
+
+    // Stray quotes, of which the first is in a short row.
+    "date,from,to,by,notes\n2026-03-01,A,B,\"\n2026-04-01,C,D,\",sold\n",
+    "notes,date,from,to,by\n\",2026-03-01,A,B\n\",2026-04-01,C,D,me\n",
+
+    // True notes, which can't be told from stray quotes.
+    "date,from,to,notes\n2026-03-01,A,B,\"sold\nin spring\"\n",
+    "date,from,to,notes\n2026-03-01,A,B,\"fence moved,\nby us, in spring\"\n",
+    "date,from,to,notes\n2026-03-01,A,B,\"sow early\rif it is dry\"\n",
+  ]
+  for text in in_first_row { expect_line_break(:changes, 2, text) }
+
+  beside_days = [
     "days,notes,date,mm\n1,\"hail\nwind, rain\",2026-07-06,18\n",
     "notes,date,mm,days\n\",2026-07-01,5\n\",2026-07-06,18,4\n",
     "days,notes,date,mm\n,\",2026-07-01,5\n4,\",2026-07-06,18\n",
+  ]
+  for text in beside_days { expect_line_break(:rain, 2, text) }
+
+  expect_line_break(:changes, 1, "date,from,to,\"notes\n2026-04-01,C,D,weeds 4\"\n")
+  for at in 0..=3 {
+    text = with_cell(["date,from,to", "2026-03-01,A,B"], at, () => "\"sold, at last\nin spring\"")
+    expect_line_break(:changes, 1, text)
+  }
+}
+
+test "a line break is reported ahead of the mistakes that it leads to" {
+  row = each(
+    "2026-03-01,A,\"\n2026-04-01,C,\"D, E\"",
+    "2026-03-01,\"A\nB\",C\rD",
+    "2026-03-01,\"A\nB\",\"C",
+    "2026-03-01,A,B\u{2028}2026-04-01,C,D",
   )
-  expect refusal(() => Sheet.rain.rows(text)).contains("line break")
+  expect_line_break(:changes, 3, "date,from,to\n\n{row}\n")
+}
+
+// Each of these gives two changes with any notes, and says whether one of their rows is short.
+fn with_notes_in_any_column() -> (Text, Bool) {
+  notes = ["dry", `"`, `"calm`, `"calm, dry`, `4"`, `thistle, 4"`, `"calm, dry"`]
+  (lines, has_short_row) = each(
+    (["date,from,to", "2026-03-01,A,B", "2026-04-01,C,D"], false),
+    (["date,from,to,by", "2026-03-01,A,B", "2026-04-01,C,D,me"], true),
+    (["date,from,to,by", "2026-03-01,A,B,me", "2026-04-01,C,D"], true),
+  )
+  (with_cell(lines, each(0..=3), () => notes[each(0..notes.size)]) + "\n", has_short_row)
+}
+
+fn with_notes_after_any_cells() -> (Text, Bool) {
+  notes = ["dry", `"`, `"calm`, `4"`, `"calm, dry"`]
+  var text = "date,from,to,rate,by,notes\n"
+  for start in ["2026-03-01,A,B", "2026-04-01,C,D"] {
+    text += start + ",x".repeat(each(0..=2)) + ",{notes[each(0..notes.size)]}\n"
+  }
+
+  (text, text.count(",x") < 4)
+}
+
+test "whatever quotes are in the notes, each line is read as a row or the sheet is refused" {
+  (text, has_short_row) = if each(true, false) {
+    with_notes_in_any_column()
+  } else {
+    with_notes_after_any_cells()
+  }
+
+  rows = Sheet.changes.rows(text) catch _ {
+    expect has_short_row or text.lines().any(line => line.count(`"`) == 1)
+    return
+  }
+
+  expect rows.map(row => "{row.line}: {row.date()} {row.text("from")} {row.text("to")}")
+    == ["2: 2026-03-01 A B", "3: 2026-04-01 C D"]
 }
