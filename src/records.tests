@@ -64,7 +64,7 @@ test "every unknown crop of a label gets the advice on groups, and no other name
 
 // Loads the example farm with one more column, at any position in one sheet.
 fn load_with_column(edit rng: Rng, changed: Sheet, heading: Str) -> Records {
-  position = rng.below(changed.columns.count(",") + 2)
+  position = rng.below(changed.required.size + 1)
   cell = ["", "x"][rng.below(2)]
   var text = ""
   for at, line in example_text(changed.file_name()).lines() {
@@ -78,7 +78,7 @@ fn load_with_column(edit rng: Rng, changed: Sheet, heading: Str) -> Records {
 
 // One of the sheet's columns in any mix of cases, and then what may stand before a number.
 fn random_stem(edit rng: Rng, sheet: Sheet) -> Text {
-  columns = sheet.columns.split(',').list()
+  columns = sheet.required
   var stem = ""
   for c in columns[rng.below(columns.size)].chars {
     stem.push_char(if rng.below(2) == 0 { c } else { unicode.upper_char(c) })
@@ -128,14 +128,14 @@ test "a column that only resembles a numbered copy is like any other extra one" 
 
 // Every heading that a sheet knows, so that each is tried on the others, and some that none does.
 fn random_heading(edit rng: Rng) -> Text {
-  known = Sheet.all.map(sheet => sheet.columns).join(",") + ",days,notes"
+  known = Sheet.all.map(sheet => sheet.required.join(",")).join(",") + ",days,notes"
   words = known.split(',').list() + ["day", "note", "weeks", "covered", "2026", "?"]
   List.filled_by(1 + rng.below(2), _ => words[rng.below(words.size)]).join(" ")
 }
 
 test "rain.csv and labels.csv ignore no column but notes and empty ones" (seed: u64) {
   var rng = random.new(seed)
-  (sheet, own) = each((Sheet.rain, "date,mm,days"), (Sheet.labels, Sheet.labels.columns))
+  (sheet, own) = each((Sheet.rain, "date,mm,days"), (Sheet.labels, Sheet.labels.required.join(",")))
   var grid = example_text(sheet.file_name()).lines()[..4].map(line => line.split(',').list())
   for _ in 0..rng.below(4) {
     at = rng.below(grid[0].size + 1)
@@ -180,7 +180,7 @@ test "a line break in any cell or heading is refused, with the line of its row" 
   line_break = each("\n", "\r\n", "\r", "\u{85}", "\u{2028}", "\u{2029}")
   for sheet in Sheet.all {
     // The example's first rows, with a column of notes and an empty row among them.
-    notes_at = rng.below(sheet.columns.count(",") + 2)
+    notes_at = rng.below(sheet.required.size + 1)
     var grid = List<List<Text>>()
     for at, line in example_text(sheet.file_name()).lines()[..3] {
       grid.push(line.split(',').map(cell => Text(cell)))

@@ -149,7 +149,7 @@ fn as_csv(sheet: Sheet, world: World, plan: [Planned]) -> Text {
     :plan => plan.map(planned => "{planned.date},{planned.field.name},{planned.crop.name}")
   }
 
-  "{sheet.columns}{if has_days { ",days" } else { "" }}\n{rows.join("\n")}"
+  "{sheet.required.join(",")}{if has_days { ",days" } else { "" }}\n{rows.join("\n")}"
 }
 
 fn listed(fields: [FieldName]) -> Text { fields.map(field => field.name).join(";") }

@@ -2,25 +2,22 @@
 import csv
 import time { Date }
 import unicode
+import ./layout { Layout }
 
-pub table Sheet | columns: Str {
-  names         | "kind,name"
-  fields        | "field,soil"
-  changes       | "date,from,to"
-  labels        | "product,crop,soil,months,rain_mm"
-  treatments    | "date,field,product"
-  rain          | "date,mm"
-  plan          | "date,field,crop"
+// What a file may have besides its own columns. In rain.csv and labels.csv, a column such as "days
+// covered" would change a wait, so those take only notes.
+pub type Extra = ignored | only_notes
+
+// Each file, with the columns that it has to have and those that it may leave out.
+pub table Sheet | required: [Str]                                  | optional: [Str] | extra: Extra {
+  names         | ["kind", "name"]                                 | []              | :ignored
+  fields        | ["field", "soil"]                                | []              | :ignored
+  changes       | ["date", "from", "to"]                           | []              | :ignored
+  labels        | ["product", "crop", "soil", "months", "rain_mm"] | []              | :only_notes
+  treatments    | ["date", "field", "product"]                     | []              | :ignored
+  rain          | ["date", "mm"]                                   | ["days"]        | :only_notes
+  plan          | ["date", "field", "crop"]                        | []              | :ignored
 }
-
-// A file may leave this column out.
-table optional_column(sheet: Sheet) -> Str? {
-  :rain => "days"
-  else  => none
-}
-
-// A column such as "days covered" would change a wait, so these files take no extra one but notes.
-fn Sheet.limits_columns(self) -> Bool { self is :rain | :labels }
 
 pub fn Sheet.file_name(self) -> Text { "{@name}.csv" }
 
@@ -33,7 +30,7 @@ pub InputError is Shown {
 // `cells` has each of the sheet's columns that the file has, without the spaces around its text.
 pub type Row { pub readonly sheet: Sheet, pub readonly line: Int, cells: Map<Text, Text> }
 
-fn Sheet.error(self, line: Int, message: Str) -> InputError {
+pub fn Sheet.error(self, line: Int, message: Str) -> InputError {
   InputError { sheet: self, line, message }
 }
 
@@ -69,30 +66,13 @@ pub fn Sheet.rows(self, text: Str) -> List<Row> {
 fn Sheet.parse_rows(self, text: Str) -> List<Row> {
   var reader = csv.reader(text, ',')
   headings: List<Text> = if @next_filled(edit reader) { reader.row } else { [] }
-  @refuse_numbered_columns(headings, reader.line)
-  var positions = @find_columns(headings, reader.line)
-  if optional_column(self) is some(column)
-      and find_column(headings, column, reader.line) is some(at) {
-    positions[column] = at
-  }
-
-  if @limits_columns() { @refuse_unknown_headings(headings, reader.line) }
-
+  layout = Layout(self, headings, reader.line)
   var rows = List<Row>()
   while @next_filled(edit reader) {
     invariant has_no_line_break(reader.remaining())
       == has_no_line_break(csv.without_bom(text, true))
 
-    if reader.row.size != headings.size {
-      fail csv.ParseError { line: reader.line, kind: :wrong_cell_count }
-    }
-
-    if @limits_columns() {
-      @refuse_cells_without_heading(headings, reader.row, reader.line)
-    }
-
-    var cells = Map<Text, Text>()
-    for column, at in positions { cells[column] = unicode.trim(reader.row[at]) }
+    cells = layout.cells_by_column(reader.row, reader.line)
     rows.push(Row { sheet: self, line: reader.line, cells })
   }
 
@@ -137,73 +117,6 @@ fn holds_line_break(cells: [Text]) -> Bool {
 fn Sheet.line_break_error(self, line: Int) -> InputError {
   advice = "keep each cell on one line, and remove any stray quotes, such as ditto marks"
   @error(line, "a cell in this row holds a line break; {advice}")
-}
-
-// A column such as "Product 2" holds records and not notes, so ignoring it could pass a sowing that
-// it should stop.
-fn Sheet.refuse_numbered_columns(self, headings: [Text], line: Int) {
-  for heading in headings {
-    column = without_number(unicode.name_key(heading)) else continue
-    if @columns.split(',').has(column) or optional_column(self) == column {
-      advice = "{how_to_merge(self, column)}, under \"{column}\", and remove the column"
-      fail @error(line, "the column \"{heading}\" wouldn't be checked; {advice}")
-    }
-  }
-}
-
-// Gives "soil" for "soil #2", and none for a heading that doesn't end in a number.
-fn without_number(heading: Str) -> Text? {
-  (stem, number) = unicode.split_suffix_where(heading, unicode.is_digit)
-  if number.is_empty() { return none }
-  (name, _) = unicode.split_suffix_where(stem, c => c.is_space() or c is '_' | '-' | '#')
-  name
-}
-
-// A second row won't always do, since a field, a change and a day's rain each take just one.
-table how_to_merge(sheet: Sheet, column: Str) -> Str {
-  :fields  | "soil"         => "list a field's soils with semicolons between them"
-  :changes | "from" or "to" => "list a change's fields with semicolons between them"
-  :rain    | "mm"           => "keep one reading for each day"
-  :rain    | "days"         => "give each reading one number of days"
-  _        | _              => "give each of its values a row of its own"
-}
-
-fn Sheet.refuse_unknown_headings(self, headings: [Text], line: Int) {
-  var allowed = @columns.split(',').list()
-  if optional_column(self) is some(column) { allowed.push(column) }
-  allowed.push("notes")
-  for heading in headings {
-    if heading.is_blank() or allowed.has(unicode.name_key(heading)) { continue }
-    advice = "this file takes only {allowed.join(",")}"
-    fail @error(line, "the column \"{heading}\" wouldn't be checked; {advice}")
-  }
-}
-
-// A spreadsheet may save columns that are wholly empty, and those do no harm.
-fn Sheet.refuse_cells_without_heading(self, headings: [Text], cells: [Text], line: Int) {
-  for at, heading in headings {
-    if heading.is_blank() and not cells[at].is_blank() {
-      fail @error(line, "column {at + 1} has no heading, so \"{cells[at]}\" wouldn't be checked")
-    }
-  }
-}
-
-// Returns the position of each column that the sheet has to have.
-fn Sheet.find_columns(self, headings: [Text], line: Size) -> Map<Text, Int> {
-  var positions = Map<Text, Int>()
-  for column in @columns.split(',') {
-    positions[column] = find_column(headings, column, line)
-      else fail @error(line, "there's no \"{column}\" column; the first row needs {@columns}")
-  }
-
-  positions
-}
-
-fn find_column(headings: [Text], column: Str, line: Size) -> Int? {
-  keys = headings.map(heading => unicode.name_key(heading))
-  if keys.count(key => key == column) > 1 { fail csv.ParseError { line, kind: :duplicate_column } }
-
-  keys.find_where(key => key == column)
 }
 
 pub fn Row.error(self, message: Str) -> InputError { @sheet.error(@line, message) }

@@ -90,13 +90,25 @@ test "a numbered column is refused with advice that suits it" {
     (Sheet.rain, "Days 2", `give each reading one number of days, under "days"`),
   )
   message = "the column \"{heading}\" wouldn't be checked; {advice}, and remove the column"
-  expect refusal(() => sheet.rows("\n{sheet.columns},{heading}\n"))
+  expect refusal(() => sheet.rows("\n{sheet.required.join(",")},{heading}\n"))
     == "{sheet.file_name()} line 2: {message}"
 }
 
 test "columns that are all numbered get the same advice" {
   expect refusal(() => read_changes("date,from 1,from 2,to\n"))
     .contains(`"from 1" wouldn't be checked; list a change's fields`)
+}
+
+test "the headings' first mistake is a numbered one, then each own column's, then any other" {
+  (headings, mistake) = each(
+    ("x,days,days,mm,mm,mm 2", `the column "mm 2" wouldn't be checked; keep one`),
+    ("x,days,days,mm,mm", `there's no "date" column`),
+    ("x,date,date", "two columns have the same name"),
+    ("x,days,days,date", `there's no "mm" column`),
+    ("x,days,days,date,mm", "two columns have the same name"),
+    ("x,y,date,mm", `the column "x" wouldn't be checked; this file takes only`),
+  )
+  expect refusal(() => Sheet.rain.rows(headings)).starts_with("rain.csv line 1: {mistake}")
 }
 
 test "a rate, a year and another sheet's numbered column are ignored" {
