@@ -1,14 +1,14 @@
-import random { Rng }
+import random
 import ./helpers { day, example_text, refusal }
 
 // Loads the example farm with more rows at the end of one sheet.
-fn load_adding(changed: Sheet, rows: Str) -> Records {
+pub fn load_adding(changed: Sheet, rows: Str) -> Records {
   load(each => example_text(each.file_name()) + if each == changed { rows } else { "" })
 }
 
 // Loads the example farm with other text in place of one sheet's. Its years of rain are left out,
 // since no other sheet depends on them, and reading them makes the generated tests slow.
-fn load_replacing(changed: Sheet, text: Str) -> Records {
+pub fn load_replacing(changed: Sheet, text: Str) -> Records {
   load(each => match each {
     _ if each == changed => text
     :rain => "date,mm"
@@ -59,146 +59,6 @@ test "every unknown crop of a label gets the advice on groups, and no other name
     (Sheet.plan, "2027-05-01,Long Acre,{name}"),
   ] {
     expect refusal(() => load_adding(sheet, row)).ends_with("\"{name}\" in names.csv")
-  }
-}
-
-// Loads the example farm with one more column, at any position in one sheet.
-fn load_with_column(edit rng: Rng, changed: Sheet, heading: Str) -> Records {
-  position = rng.below(changed.required.size + 1)
-  cell = ["", "x"][rng.below(2)]
-  var text = ""
-  for at, line in example_text(changed.file_name()).lines() {
-    var cells = line.split(',').map(each => Text(each))
-    cells.insert(position, if at == 0 { "\"{heading}\"" } else { cell })
-    text += cells.join(",") + "\n"
-  }
-
-  load_replacing(changed, text)
-}
-
-// One of the sheet's columns in any mix of cases, and then what may stand before a number.
-fn random_stem(edit rng: Rng, sheet: Sheet) -> Text {
-  columns = sheet.required
-  var stem = ""
-  for c in columns[rng.below(columns.size)].chars {
-    stem.push_char(if rng.below(2) == 0 { c } else { unicode.upper_char(c) })
-  }
-
-  marks = [" ", "_", "-", "#", "\u{a0}", "\t"]
-  for _ in 0..rng.below(4) { stem += marks[rng.below(marks.size)] }
-  stem
-}
-
-test "a numbered copy of any column of any sheet is refused" (seed: u64) {
-  var rng = random.new(seed)
-  numbers = ["0", "1", "2", "02", "2026", "99999999999999999999", "２"]
-  for sheet in Sheet.all {
-    padding = " ".repeat(rng.below(2))
-    heading = padding + random_stem(edit rng, sheet) + numbers[rng.below(numbers.size)] + padding
-    expect refusal(() => load_with_column(edit rng, sheet, heading)).cut(';').0
-      == "{sheet.file_name()} line 1: the column \"{heading}\" wouldn't be checked"
-  }
-}
-
-test "a column that only resembles a numbered copy is like any other extra one" (seed: u64) {
-  var rng = random.new(seed)
-  for sheet in Sheet.all {
-    stem = random_stem(edit rng, sheet)
-    of_another_sheet = if sheet == :rain { "product 2" } else { "mm 2" }
-    headings: List<Text> = [
-      "{stem}rate",
-      "{stem}rate 2",
-      "{stem}2 rate",
-      "{stem}2.5",
-      "{stem}2-3",
-      "{stem}#",
-      "by{stem}2",
-      "2026",
-      of_another_sheet,
-    ]
-    heading = headings[rng.below(headings.size)]
-    outcome = refusal(() => load_with_column(edit rng, sheet, heading))
-    if sheet is :rain | :labels {
-      expect outcome.contains("\"{heading}\" wouldn't be checked; this file takes only")
-    } else {
-      expect outcome == "accepted"
-    }
-  }
-}
-
-// Every heading that a sheet knows, so that each is tried on the others, and some that none does.
-fn random_heading(edit rng: Rng) -> Text {
-  known = Sheet.all.map(sheet => sheet.required.join(",")).join(",") + ",days,notes"
-  words = known.split(',').list() + ["day", "note", "weeks", "covered", "2026", "?"]
-  List.filled_by(1 + rng.below(2), _ => words[rng.below(words.size)]).join(" ")
-}
-
-test "rain.csv and labels.csv ignore no column but notes and empty ones" (seed: u64) {
-  var rng = random.new(seed)
-  (sheet, own) = each((Sheet.rain, "date,mm,days"), (Sheet.labels, Sheet.labels.required.join(",")))
-  var grid = example_text(sheet.file_name()).lines()[..4].map(line => line.split(',').list())
-  for _ in 0..rng.below(4) {
-    at = rng.below(grid[0].size + 1)
-    heading = ["notes", " NOTES", "Notes", "", " "][rng.below(5)]
-    for row, edit cells in grid {
-      cell = if heading.is_blank() { ["", " "][rng.below(2)] } else { "5" }
-      cells.insert(at, if row == 0 { heading } else { cell })
-    }
-  }
-
-  expect refusal(() => load_replacing(sheet, grid.map(cells => cells.join(",")).join("\n")))
-    == "accepted"
-
-  // One more column has a heading, a cell, or both.
-  heading = if rng.below(3) == 0 { " ".repeat(rng.below(2)) } else { random_heading(edit rng) }
-  if heading == "notes" or own.split(',').has(heading) { return }
-  at = rng.below(grid[0].size + 1)
-  filled_row = 1 + rng.below(if heading.is_blank() { 3 } else { 4 })
-  for row, edit cells in grid {
-    cells.insert(at, if row == 0 { heading } else if row == filled_row { "0" } else { "" })
-  }
-
-  problem = if heading.is_blank() {
-    "line {filled_row + 1}: column {at + 1} has no heading"
-  } else {
-    "line 1: the column \"{heading}\" wouldn't be checked"
-  }
-
-  expect refusal(() => load_replacing(sheet, grid.map(cells => cells.join(",")).join("\n")))
-    .starts_with("{sheet.file_name()} {problem}")
-}
-
-test "the other sheets ignore an extra column, with a heading or without" (seed: u64) {
-  var rng = random.new(seed)
-  sheet = each(Sheet.names, Sheet.fields, Sheet.changes, Sheet.treatments, Sheet.plan)
-  expect refusal(() => load_with_column(edit rng, sheet, each("", "days", "days covered")))
-    == "accepted"
-}
-
-test "a line break in any cell or heading is refused, with the line of its row" (seed: u64) {
-  var rng = random.new(seed)
-  line_break = each("\n", "\r\n", "\r", "\u{85}", "\u{2028}", "\u{2029}")
-  for sheet in Sheet.all {
-    // The example's first rows, with a column of notes and an empty row among them.
-    notes_at = rng.below(sheet.required.size + 1)
-    var grid = List<List<Text>>()
-    for at, line in example_text(sheet.file_name()).lines()[..3] {
-      grid.push(line.split(',').map(cell => Text(cell)))
-      grid[at].insert(notes_at, if at == 0 { "notes" } else { ["", `"wet, cold"`][rng.below(2)] })
-    }
-
-    grid.insert(rng.below(4), List.filled(1 + rng.below(7), ""))
-    row = rng.below(grid.size)
-    column = rng.below(grid[row].size)
-    var cell = grid[row][column].replace(`"`, "")
-    cell.insert([0, cell.size / 2, cell.size][rng.below(3)], line_break)
-
-    // Without quotes, an LF would just end the row.
-    is_quoted = line_break.has('\n') or rng.below(2) == 0
-    grid[row][column] = if is_quoted { "\"{cell}\"" } else { cell }
-    text = grid.map(cells => cells.join(",")).join("\r\n")
-    expect refusal(() => load_replacing(sheet, text))
-      .starts_with("{sheet.file_name()} line {row + 1}: a cell in this row holds a line break")
   }
 }
 

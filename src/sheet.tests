@@ -1,10 +1,11 @@
 import random
-import ./helpers { refusal }
+import ./helpers { example_text, refusal }
+import ./records { load_replacing }
 
 fn only_row(cells: Str) -> Row { Sheet.changes.rows("date,from,to\n{cells}\n")[0] }
 
 // Reads the text as changes.csv, down to each row's date and its names under "from".
-fn read_changes(text: Str) -> List<(Date, List<Text>)> {
+pub fn read_changes(text: Str) -> List<(Date, List<Text>)> {
   Sheet.changes.rows(text).map(row => (row.date(), row.names("from")))
 }
 
@@ -33,89 +34,6 @@ test "the line of the first bad byte is counted as an editor shows it" {
   expect Sheet.rain.decode(contents) fails InputError { line: found, .. } and found == line
 }
 
-test "extra columns may share a heading, and an empty row may have any width" {
-  text = each(
-    "date,notes,mm,notes\n2026-06-01,,4.5,E\n",
-    "date,mm\n2026-06-01,4.5\n \n",
-    ",\ndate,mm\n2026-06-01,4.5\n",
-  )
-  expect Sheet.rain.rows(text).map(row => row.text("mm")) == ["4.5"]
-  expect refusal(() => read_changes("date,flag,from,to,flag\n2026-03-01,,A,B,E\n")) == "accepted"
-}
-
-test "a sheet's rows are the same whatever columns and empty rows lie among them" (seed: u64) {
-  var rng = random.new(seed), headings: List<Text> = ["Date", " field", "crop"]
-  for _ in 0..rng.below(4) { headings.push(["flag", "Flag", ""][rng.below(3)]) }
-  rng.shuffle(edit headings)
-
-  var lines = List<Text>(), written = List<(Int, Text, Text)>()
-  for at in 0..=rng.below(4) {
-    for _ in 0..rng.below(3) {
-      lines.push([",", " ", " ,"][rng.below(3)].repeat(rng.below(7)))
-    }
-
-    if at == 0 {
-      lines.push(headings.join(","))
-      continue
-    }
-
-    (date, field) = ("2026-06-0{at}", "Strip {at}")
-    cells = headings.map(heading => match heading {
-      "Date" => date
-      " field" => field
-      else => "E"
-    })
-
-    lines.push(cells.join(","))
-    written.push((lines.size, date, field))
-  }
-
-  rows = Sheet.plan.rows(lines.join("\n"))
-  expect rows.map(row => (row.line, row.text("date"), row.text("field"))) == written
-}
-
-test "a sheet is refused if it's unclear which cell to read" {
-  expect refusal(() => read_changes("date,from,to,{each("from", " From")}\n"))
-    == "changes.csv line 1: two columns have the same name"
-  expect refusal(() => read_changes("date,from,to\n2026-03-01,{each("A", "A,B,C")}\n"))
-    == "changes.csv line 2: a row has a different number of cells than the header"
-}
-
-test "a numbered column is refused with advice that suits it" {
-  (sheet, heading, advice) = each(
-    (Sheet.plan, "CROP_2", `give each of its values a row of its own, under "crop"`),
-    (Sheet.fields, "soil#2", `list a field's soils with semicolons between them, under "soil"`),
-    (Sheet.changes, "To-2", `list a change's fields with semicolons between them, under "to"`),
-    (Sheet.rain, "mm2", `keep one reading for each day, under "mm"`),
-    (Sheet.rain, "Days 2", `give each reading one number of days, under "days"`),
-  )
-  message = "the column \"{heading}\" wouldn't be checked; {advice}, and remove the column"
-  expect refusal(() => sheet.rows("\n{sheet.required.join(",")},{heading}\n"))
-    == "{sheet.file_name()} line 2: {message}"
-}
-
-test "columns that are all numbered get the same advice" {
-  expect refusal(() => read_changes("date,from 1,from 2,to\n"))
-    .contains(`"from 1" wouldn't be checked; list a change's fields`)
-}
-
-test "the headings' first mistake is a numbered one, then each own column's, then any other" {
-  (headings, mistake) = each(
-    ("x,days,days,mm,mm,mm 2", `the column "mm 2" wouldn't be checked; keep one`),
-    ("x,days,days,mm,mm", `there's no "date" column`),
-    ("x,date,date", "two columns have the same name"),
-    ("x,days,days,date", `there's no "mm" column`),
-    ("x,days,days,date,mm", "two columns have the same name"),
-    ("x,y,date,mm", `the column "x" wouldn't be checked; this file takes only`),
-  )
-  expect refusal(() => Sheet.rain.rows(headings)).starts_with("rain.csv line 1: {mistake}")
-}
-
-test "a rate, a year and another sheet's numbered column are ignored" {
-  text = "date,field,product,product rate,2026,crop 2\n2026-06-11,North,Quickfade,1.5,x,wheat\n"
-  expect Sheet.treatments.rows(text).map(row => row.text("product")) == ["Quickfade"]
-}
-
 test "a cell can list several names" {
   expect only_row("2026-03-01,Long Acre ; Creek,Home").names("from") == ["Long Acre", "Creek"]
 }
@@ -132,21 +50,6 @@ test "a mistake is reported with its file and line" {
     ("2026-03-01,\"A,B", "a quote isn't closed"),
   )
   expect refusal(() => read_changes("date,from,to\n{row}\n")) == "changes.csv line 2: {message}"
-}
-
-test "a missing column is refused even if there are no rows" {
-  expect refusal(() => read_changes(each("", "from,to\n", "2026-03-01,A,B\n")))
-    == `changes.csv line 1: there's no "date" column; the first row needs date,from,to`
-}
-
-test "rain.csv may have one column of days, or none" {
-  expect Sheet.rain.rows(" Days ,date,mm\n 4 ,2026-07-06,18\n")[0].text("days") == "4"
-  expect not Sheet.rain.rows("date,mm\n2026-07-06,18\n")[0].has_column("days")
-  expect refusal(() => Sheet.rain.rows("date,mm,days,DAYS\n"))
-    == "rain.csv line 1: two columns have the same name"
-  expect refusal(() => Sheet.rain.rows("date,mm,days,days 2\n"))
-    .starts_with(`rain.csv line 1: the column "days 2" wouldn't be checked`)
-  expect refusal(() => Sheet.plan.rows("date,field,crop,days,days,days 2\n")) == "accepted"
 }
 
 // The text with a cell put into each of its lines, at the same position.
@@ -199,6 +102,33 @@ test "a cell or heading with a line break is refused, with the line where its ro
   for at in 0..=3 {
     text = with_cell(["date,from,to", "2026-03-01,A,B"], at, () => "\"sold, at last\nin spring\"")
     expect_line_break(:changes, 1, text)
+  }
+}
+
+test "a line break in any cell or heading is refused, with the line of its row" (seed: u64) {
+  var rng = random.new(seed)
+  line_break = each("\n", "\r\n", "\r", "\u{85}", "\u{2028}", "\u{2029}")
+  for sheet in Sheet.all {
+    // The example's first rows, with a column of notes and an empty row among them.
+    notes_at = rng.below(sheet.required.size + 1)
+    var grid = List<List<Text>>()
+    for at, line in example_text(sheet.file_name()).lines()[..3] {
+      grid.push(line.split(',').map(cell => Text(cell)))
+      grid[at].insert(notes_at, if at == 0 { "notes" } else { ["", `"wet, cold"`][rng.below(2)] })
+    }
+
+    grid.insert(rng.below(4), List.filled(1 + rng.below(7), ""))
+    row = rng.below(grid.size)
+    column = rng.below(grid[row].size)
+    var cell = grid[row][column].replace(`"`, "")
+    cell.insert([0, cell.size / 2, cell.size][rng.below(3)], line_break)
+
+    // Without quotes, an LF would just end the row.
+    is_quoted = line_break.has('\n') or rng.below(2) == 0
+    grid[row][column] = if is_quoted { "\"{cell}\"" } else { cell }
+    text = grid.map(cells => cells.join(",")).join("\r\n")
+    expect refusal(() => load_replacing(sheet, text))
+      .starts_with("{sheet.file_name()} line {row + 1}: a cell in this row holds a line break")
   }
 }
 
