@@ -3,16 +3,16 @@ import time { Date }
 import ./check { Farm, Sowing, Treatment }
 import ./labels { Condition, Crops, Labels, Months, RequiredRain, Soils }
 import ./land { Land }
-import ./rain { DailyRain, DaysCovered, RainRecord, Reading }
+import ./rain { MeasuredRain, DaysCovered, RainRecord, Reading }
 import ./sheet { InputError }
 
 pub fn day(text: Str) -> Date { Date.read(text) else panic("a test's dates are valid") }
 
-pub fn rain_record(readings: [(Str, DailyRain)]) -> RainRecord {
+pub fn rain_record(readings: [(Str, MeasuredRain)]) -> RainRecord {
   record_of_totals(readings.map(((date, amount)) => (date, amount, 1)))
 }
 
-pub fn record_of_totals(readings: [(Str, DailyRain, DaysCovered)]) -> RainRecord {
+pub fn record_of_totals(readings: [(Str, MeasuredRain, DaysCovered)]) -> RainRecord {
   var record = RainRecord()
   for (date, amount, days) in readings {
     if not record.add(Reading { date: day(date), rain: amount, days }) {

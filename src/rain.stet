@@ -6,14 +6,15 @@ import time { Date }
 // Three places hold a hundredth of an inch, 0.254 mm, exactly.
 pub type Millimeters = Decimal(3)
 
-// The limit keeps out codes such as 999, 999.9 and 9999, which weather stations write for a missing
-// reading. One of those would meet any label's need for rain.
-pub type DailyRain = Millimeters where 0 <= it < 999
+// The rain of one reading. The limit keeps out codes such as 999, 999.9 and 9999, which weather
+// stations write for a missing reading. One of those would meet any label's need for rain.
+pub type MeasuredRain = Millimeters where 0 <= it < 999
 
 pub type DaysCovered = Int where 1 <= it <= 31
 
-// All the rain of `days` days, the last of which is `date`.
-pub data Reading { date: Date, rain: DailyRain, days: DaysCovered = 1 }
+// All the rain of `days` days, the last of which is `date`. A reading of more than one day is
+// called a total.
+pub data Reading { date: Date, rain: MeasuredRain, days: DaysCovered = 1 }
 
 pub spec fn Reading.covers(self, day: Int) -> Bool { 0 <= @date.day_number() - day < @days }
 
@@ -23,13 +24,12 @@ pub fn Reading.first_day(self) -> Int { @date.day_number() - @days + 1 }
 // A day whose reading is missing has no entry.
 pub type RainRecord {
   pub readonly readings: List<Reading>,
-  totals: List<Millimeters>,
-  day_counts: List<Int>,  // The days that are covered by the readings before each position.
+  running_rain: List<Millimeters>,  // The rain of the readings before each position.
+  running_days: List<Int>,          // The days that the readings before each position cover.
 }
-  // Each total is the rain of the readings before its position.
-  claim @totals.size == @readings.size + 1
-  claim every at, total in @totals {
-    total.units == @readings[..at].sum(reading => reading.rain.units)
+  claim @running_rain.size == @readings.size + 1
+  claim every at, so_far in @running_rain {
+    so_far.units == @readings[..at].sum(reading => reading.rain.units)
   }
   // The readings are in date order, and no two cover the same day.
   claim every i in 0..@readings.size {
@@ -39,7 +39,7 @@ pub type RainRecord {
 pub fn RainRecord.new() -> RainRecord {
   claim result.readings.is_empty()
 
-  RainRecord { readings: [], totals: [0], day_counts: [0] }
+  RainRecord { readings: [], running_rain: [0], running_days: [0] }
 }
 
 // Returns false, and adds nothing, unless the reading begins after all the others end.
@@ -51,8 +51,8 @@ pub fn RainRecord.add(edit self, reading: Reading) -> Bool {
     return false
   }
 
-  @totals.push(@totals[@readings.size] + reading.rain)
-  @day_counts.push(@day_counts[@readings.size] + reading.days)
+  @running_rain.push(@running_rain[@readings.size] + reading.rain)
+  @running_days.push(@running_days[@readings.size] + reading.days)
   @readings.push(reading)
   true
 }
@@ -76,6 +76,9 @@ fn RainRecord.position_after(self, treated: Date) -> Int {
   }
 
   next = @readings.partition_point(reading => reading.date <= treated)
+
+  // Only a total can have begun sooner. Testing `days` first is for speed: it saves working out two
+  // day numbers for each wait, on the many farms that read the gauge daily.
   began_sooner = @readings.get(next) is some(reading)
     and reading.days > 1
     and reading.first_day() <= treated.day_number()
@@ -89,8 +92,8 @@ pub fn RainRecord.counts_from(self, treated: Date) -> Int {
     (reading.date.day_number() >= result) == (reading.first_day() > treated.day_number())
   }
 
-  left_out = @readings[..@position_after(treated)].last() else return treated.day_number() + 1
-  max(treated, left_out.date).day_number() + 1
+  last_too_early = @readings[..@position_after(treated)].last() else return treated.day_number() + 1
+  max(treated, last_too_early.date).day_number() + 1
 }
 
 // Returns where the readings between two days start and end. It leaves out both days, since their
@@ -111,7 +114,7 @@ pub fn RainRecord.rain_between(self, treated: Date, sown: Date) -> Millimeters {
 
   (start, end) = @positions_between(treated, sown)
   proof counted_rain_is_a_difference(@readings, treated, sown, start, end)
-  @totals[end] - @totals[start]
+  @running_rain[end] - @running_rain[start]
 }
 
 // The total that a farmer might expect to count: it has rain, and was read between the treatment
@@ -184,7 +187,7 @@ pub fn RainRecord.rain_from(self, from: Int) -> Millimeters {
       }
   }
 
-  @totals[@readings.size] - @totals[@readings_before(from)]
+  @running_rain[@readings.size] - @running_rain[@readings_before(from)]
 }
 
 // The number of the first day that has this much rain behind it, counting from the day `from`.
@@ -196,21 +199,21 @@ pub fn RainRecord.first_day_with(self, amount: Millimeters, from: Int) -> Int? {
 
   start = @readings_before(from)
 
-  // No reading is negative, so the totals are in order and can be searched.
-  proof totals_never_fall(self)
-  end = @totals.partition_point(total => total - @totals[start] < amount)
-  prove every at, total in @totals {
-    (at < end) == (total.units - @totals[start].units < amount.units)
+  // No reading is negative, so the running sums are in order and can be searched.
+  proof running_rain_never_falls(self)
+  end = @running_rain.partition_point(so_far => so_far - @running_rain[start] < amount)
+  prove every at, so_far in @running_rain {
+    (at < end) == (so_far.units - @running_rain[start].units < amount.units)
   }
 
   prove every until: Int {
     (rain_within(@readings, from, until) >= amount.units)
-      == (end < @totals.size and @readings[end - 1].date.day_number() < until)
+      == (end < @running_rain.size and @readings[end - 1].date.day_number() < until)
   } by {
     rain_within_is_a_difference(@readings, from, until, start, count_before(@readings, until))
   }
 
-  if end == @totals.size { return none }
+  if end == @running_rain.size { return none }
   @readings[end - 1].date.day_number() + 1
 }
 
@@ -223,8 +226,8 @@ pub fn RainRecord.days_covered(self, from: Int, until: Int) -> Int {
 
 fn RainRecord.days_covered_before(self, day: Int) -> Int {
   ended = @readings_before(day)
-  next = @readings.get(ended) else return @day_counts[ended]
-  @day_counts[ended] + max(day - next.first_day(), 0)
+  next = @readings.get(ended) else return @running_days[ended]
+  @running_days[ended] + max(day - next.first_day(), 0)
 }
 
 // The days of a wait that no reading covers: the gaps in the record, and those after its end.

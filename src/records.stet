@@ -6,7 +6,7 @@ import ./fields { Change, FieldEntry, Fields, HistoryError, flows, ground_is_nev
 import ./labels { Condition, Crops, Labels, Months, RequiredRain, Soils }
 import ./land { PlotId, held_ground_has_a_soil }
 import ./names { Crop, Field, Product, Soil }
-import ./rain { DailyRain, DaysCovered, Millimeters, RainRecord, Reading }
+import ./rain { MeasuredRain, DaysCovered, Millimeters, RainRecord, Reading }
 import ./sheet { InputError, Row, Sheet }
 
 // What fields.csv said, and the fields that were worked out from it and the farm's changes.
@@ -256,7 +256,7 @@ fn read_condition(row: Row, known: KnownNames) -> Condition {
 
 fn parse_months(text: Str) -> Months? { Months.of(try text.to_int()) }
 fn parse_required_rain(text: Str) -> RequiredRain? { RequiredRain.of(try Millimeters.read(text)) }
-fn parse_daily_rain(text: Str) -> DailyRain? { DailyRain.of(try Millimeters.read(text)) }
+fn parse_measured_rain(text: Str) -> MeasuredRain? { MeasuredRain.of(try Millimeters.read(text)) }
 fn parse_days(text: Str) -> DaysCovered? { DaysCovered.of(try text.to_int()) }
 
 fn read_days(row: Row) -> DaysCovered {
@@ -356,7 +356,7 @@ fn read_rain(rows: [Row]) -> RainRecord {
     lines[date] = row.line
     days = read_days(row)
     if row.is_blank("mm") { continue }
-    amount = parse_daily_rain(row.text("mm")) else fail row.expected(
+    amount = parse_measured_rain(row.text("mm")) else fail row.expected(
       "mm",
       "0 to 998.999 with up to 3 decimal places, or empty if it's missing",
     )

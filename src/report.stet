@@ -12,7 +12,7 @@ pub data Report { text: Text, all_pass: Bool }
 pub fn Report.new(farm: Farm, plan: [Sowing], with_advice: Bool) -> Report {
   claim result.all_pass == every sowing in plan { farm.passes(sowing) }
 
-  // Each sowing has its entry, in the plan's order, and the totals count those that don't pass.
+  // Each sowing has its entry, in the plan's order, and the summary counts those that don't pass.
   // Neither is given the past years, so advice only adds to them.
   spec years = past_to_try(farm, with_advice)
   claim result.text
@@ -113,8 +113,8 @@ fn entry(farm: Farm, sowing: Sowing) -> Entry {
   verdict = Verdict(farm, sowing)
   heading = "{sowing.date}  {sowing.crop} in {sowing.field}"
   if verdict.risks.is_empty() {
-    left_out = describe_uncounted(sowing, Uncounted(farm, sowing))
-    return Entry { text: "ok     {heading}\n" + left_out, warning: "", verdict }
+    not_counted = describe_uncounted(sowing, Uncounted(farm, sowing))
+    return Entry { text: "ok     {heading}\n" + not_counted, warning: "", verdict }
   }
 
   var text = "RISKY  {heading}: needs {describe_needs(verdict.needs)}\n"

@@ -18,7 +18,7 @@ fn pick_some<T: Copy + Owned>(edit rng: Rng, choices: [T]) -> List<T> {
 }
 
 // The amounts are in thousandths of a millimeter, and often meet a label exactly or just miss it.
-const daily_amounts: [Int] = [0, 1, 254, 4999, 5000, 5000, 10_000, 12_500]
+const measured_amounts: [Int] = [0, 1, 254, 4999, 5000, 5000, 10_000, 12_500]
 const required_amounts: [Int] = [0, 0, 1, 5000, 5254, 10_000, 17_500]
 
 fn random_label(edit rng: Rng) -> Label {
@@ -71,7 +71,7 @@ fn random_farm(edit rng: Rng) -> (World, List<Planned>) {
     match rng.below(5) {
       0 => {}
       1 => world.rain[today] = none
-      else => world.rain[today] = pick(edit rng, daily_amounts)
+      else => world.rain[today] = pick(edit rng, measured_amounts)
     }
 
     plan.push(Planned {
@@ -101,7 +101,7 @@ fn random_farm_with_past(edit rng: Rng) -> (World, List<Planned>) {
   world.rain.retain((date, _) => date < last_read)
   var date = last_read
   for _ in 0..rng.below(50) {
-    world.rain[date] = if rng.below(8) == 0 { none } else { pick(edit rng, daily_amounts) }
+    world.rain[date] = if rng.below(8) == 0 { none } else { pick(edit rng, measured_amounts) }
     date = date.plus_days(-pick(edit rng, [1, 1, 2, 29, 30, 31, 60, 120, 364, 365]))
       else panic("it's after 1900")
   }
@@ -302,8 +302,8 @@ fn expected_report(world: World, plan: [Planned], with_advice: Bool = false) -> 
 
   lines = plan.flat_map(planned => expected_sowing(world, planned, with_advice))
   risky = lines.count(line => line.starts_with("RISKY"))
-  totals = "{plan.size.with_noun("sowing")} checked: {risky} risky, {plan.size - risky} ok."
-  var text = "{lines.join("\n")}\n\n{totals}\n"
+  counts = "{plan.size.with_noun("sowing")} checked: {risky} risky, {plan.size - risky} ok."
+  var text = "{lines.join("\n")}\n\n{counts}\n"
   if with_advice and plan.any(planned => is_due(world, planned)) {
     text += expected_last_line(world)
   }

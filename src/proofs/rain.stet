@@ -34,8 +34,8 @@ proof fn rain_within_is_a_difference(
   }
 }
 
-proof fn totals_never_fall(record: RainRecord) {
-  claim every i in 0..record.totals.size {
-    every j in 0..i { record.totals[j] <= record.totals[i] }
+proof fn running_rain_never_falls(record: RainRecord) {
+  claim every i in 0..record.running_rain.size {
+    every j in 0..i { record.running_rain[j] <= record.running_rain[i] }
   }
 }
