@@ -113,7 +113,9 @@ pub fn RainRecord.rain_between(self, treated: Date, sown: Date) -> Millimeters {
   claim result.units == counted_rain(@readings, treated, sown)
 
   (start, end) = @positions_between(treated, sown)
-  proof counted_rain_is_a_difference(@readings, treated, sown, start, end)
+  spec from = @counts_from(treated)
+  proof counted_rain_by_number(@readings, treated, from, sown)
+  proof rain_within_is_a_difference(@readings, from, sown.day_number(), start, end)
   @running_rain[end] - @running_rain[start]
 }
 
@@ -136,28 +138,6 @@ pub fn RainRecord.total_left_out(self, treated: Date, sown: Date) -> Reading? {
 
   last = try @readings[..@position_after(treated)].last()
   if last.rain > 0 and treated < last.date < sown { last } else { none }
-}
-
-proof fn counted_rain_is_a_difference(
-  readings: [Reading],
-  treated: Date,
-  sown: Date,
-  start: Int,
-  end: Int,
-) {
-  require 0 <= start <= end <= readings.size
-  require every at, reading in readings {
-    (start <= at < end) == is_counted(reading, treated, sown)
-  }
-
-  claim counted_rain(readings, treated, sown)
-    == readings[..end].sum(reading => reading.rain.units)
-      - readings[..start].sum(reading => reading.rain.units)
-
-  if not readings.is_empty() {
-    last = readings.size - 1
-    counted_rain_is_a_difference(readings[..last], treated, sown, min(start, last), min(end, last))
-  }
 }
 
 // The rain from the day numbered `from` to the day before `until`, in thousandths of a millimeter.
@@ -210,7 +190,8 @@ pub fn RainRecord.first_day_with(self, amount: Millimeters, from: Int) -> Int? {
     (rain_within(@readings, from, until) >= amount.units)
       == (end < @running_rain.size and @readings[end - 1].date.day_number() < until)
   } by {
-    rain_within_is_a_difference(@readings, from, until, start, count_before(@readings, until))
+    stop = max(start, count_before(@readings, until))
+    rain_within_is_a_difference(@readings, from, until, start, stop)
   }
 
   if end == @running_rain.size { return none }
@@ -242,19 +223,9 @@ pub fn RainRecord.unread_between(self, treated: Date, sown: Date) -> UnreadDays 
   UnreadDays { missing: days_in_record - covered, after_record: days - days_in_record }
 }
 
-// Whatever fell up to the day of a treatment, its wait is credited with the same rain.
-pub proof fn earlier_rain_never_counts(
-  earlier: [Reading],
-  rest: [Reading],
-  treated: Date,
-  sown: Date,
-) {
-  require every reading in earlier { reading.date <= treated }
-  claim counted_rain(earlier + rest, treated, sown) == counted_rain(rest, treated, sown)
-}
-
-// Nor does a total that covers the day of a treatment, or any day before it.
-pub proof fn total_with_earlier_rain_never_counts(
+// A reading that covers the day of a treatment, or any day before it, gives its wait nothing. That
+// goes for one day's reading and for a total alike.
+pub proof fn reading_with_earlier_rain_never_counts(
   readings: [Reading],
   at: Int,
   day: Int,

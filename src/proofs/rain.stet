@@ -1,4 +1,4 @@
-// The lemmas that only this module's proofs use.
+// The lemmas that the proofs about rain use.
 part of rain
 
 spec fn count_before(readings: [Reading], day: Int) -> Int {
@@ -14,6 +14,14 @@ spec fn count_before(readings: [Reading], day: Int) -> Int {
   }
 }
 
+pub proof fn counted_rain_by_number(readings: [Reading], treated: Date, from: Int, day: Date) {
+  require every reading in readings {
+    (reading.date.day_number() >= from) == (reading.first_day() > treated.day_number())
+  }
+
+  claim counted_rain(readings, treated, day) == rain_within(readings, from, day.day_number())
+}
+
 proof fn rain_within_is_a_difference(
   readings: [Reading],
   from: Int,
@@ -21,11 +29,13 @@ proof fn rain_within_is_a_difference(
   start: Int,
   end: Int,
 ) {
-  require 0 <= start <= readings.size and 0 <= end <= readings.size
-  require every at, reading in readings { (at < start) == (reading.date.day_number() < from) }
-  require every at, reading in readings { (at < end) == (reading.date.day_number() < until) }
+  require 0 <= start <= end <= readings.size
+  require every at, reading in readings {
+    (start <= at < end) == (from <= reading.date.day_number() < until)
+  }
+
   claim rain_within(readings, from, until)
-    == readings[..max(start, end)].sum(reading => reading.rain.units)
+    == readings[..end].sum(reading => reading.rain.units)
       - readings[..start].sum(reading => reading.rain.units)
 
   if not readings.is_empty() {
