@@ -4,7 +4,8 @@ import ./check { Farm, Sowing, Treatment }
 import ./labels { Condition, Crops, Labels, Months, RequiredRain, Soils }
 import ./land { Land }
 import ./rain { MeasuredRain, DaysCovered, RainRecord, Reading }
-import ./sheet { InputError }
+import ./records { Records, load }
+import ./sheet { InputError, Sheet }
 
 pub fn day(text: Str) -> Date { Date.read(text) else panic("a test's dates are valid") }
 
@@ -58,6 +59,21 @@ pub fn example_text(file_name: Str) -> Text {
   (_, contents) =
     example_files.first_where(file => file.0 == file_name) else panic("the example has every sheet")
   contents.utf8_lossy()
+}
+
+// Loads the example farm with more rows at the end of one sheet.
+pub fn load_adding(changed: Sheet, rows: Str) -> Records {
+  load(each => example_text(each.file_name()) + if each == changed { rows } else { "" })
+}
+
+// Loads the example farm with other text in place of one sheet's. Its years of rain are left out,
+// since no other sheet depends on them, and reading them makes the generated tests slow.
+pub fn load_replacing(changed: Sheet, text: Str) -> Records {
+  load(each => match each {
+    _ if each == changed => text
+    :rain => "date,mm"
+    else => example_text(each.file_name())
+  })
 }
 
 // The message with which `read` refuses its records, or else "accepted".

@@ -1,6 +1,6 @@
 import random { Rng }
-import ./helpers { example_text, refusal }
-import ./records { Records, load_replacing }
+import ./helpers { example_text, load_replacing, refusal }
+import ./records { Records }
 import ./sheet { read_changes }
 
 test "a missing column is refused even if there are no rows" {

@@ -6,7 +6,8 @@ import ./fields { Change, FieldEntry, Fields, HistoryError, flows, ground_is_nev
 import ./labels { Condition, Crops, Labels, Months, RequiredRain, Soils }
 import ./land { PlotId, held_ground_has_a_soil }
 import ./names { Crop, Field, Product, Soil }
-import ./rain { MeasuredRain, DaysCovered, Millimeters, RainRecord, Reading }
+import ./rain { Millimeters }
+import ./rain_reader { are_read_from, read_rain, share_no_day }
 import ./sheet { InputError, Row, Sheet }
 
 // What fields.csv said, and the fields that were worked out from it and the farm's changes.
@@ -256,131 +257,6 @@ fn read_condition(row: Row, known: KnownNames) -> Condition {
 
 fn parse_months(text: Str) -> Months? { Months.of(try text.to_int()) }
 fn parse_required_rain(text: Str) -> RequiredRain? { RequiredRain.of(try Millimeters.read(text)) }
-fn parse_measured_rain(text: Str) -> MeasuredRain? { MeasuredRain.of(try Millimeters.read(text)) }
-fn parse_days(text: Str) -> DaysCovered? { DaysCovered.of(try text.to_int()) }
-
-fn read_days(row: Row) -> DaysCovered {
-  claim if succeeds { says_days(row, result) }
-
-  if not row.has_column("days") or row.is_blank("days") { return 1 }
-  parse_days(row.text("days"))
-    else fail row.expected("days", "a whole number from 1 to 31, or empty for 1")
-}
-
-// Enters the row's line under each day that its reading covers, unless another reading has one.
-fn cover_days(edit covered: Map<Date, Int>, row: Row, reading: Reading) {
-  claim if succeeds {
-    every date: Date {
-      if reading.covers(date.day_number()) {
-        covered.has(date) and not (old covered).has(date)
-      } else {
-        covered.has(date) == (old covered).has(date)
-      }
-    }
-  }
-
-  for back in 0..reading.days {
-    invariant every day: Date {
-      if 0 <= time.days_between(day, reading.date) < back {
-        covered.has(day) and not (old covered).has(day)
-      } else {
-        covered.has(day) == (old covered).has(day)
-      }
-    }
-
-    // Two readings that share a day before the calendar's first share that one too.
-    date = reading.date.plus_days(-back) else break
-    if covered.get(date) is some(line) {
-      fail row.error("{date} is already covered by the reading on line {line}")
-    }
-
-    covered[date] = row.line
-  }
-}
-
-spec fn says_days(row: Row, days: Int) -> Bool {
-  if not row.is_filled("days") { return days == 1 }
-  any cell: Text {
-    row.holds("days", cell) and cell.to_int() is some(count) and count == days
-  }
-}
-
-spec fn says(row: Row, reading: Reading) -> Bool {
-  row.is_filled("mm")
-    and (any cell: Text { row.holds("date", cell) and Date.read(cell) == reading.date })
-    and any cell: Text {
-      row.holds("mm", cell) and Millimeters.read(cell) is some(amount) and amount == reading.rain
-    }
-    and says_days(row, reading.days)
-}
-
-// Each reading is what some row's cells say, so an empty cell or a missing row gives none. And no
-// reading is lost, which would ask for more rain than is needed.
-spec fn are_read_from(readings: [Reading], rows: [Row]) -> Bool {
-  readings.size == rows.count(row => row.is_filled("mm")) and every reading in readings {
-    any row in rows { says(row, reading) }
-  }
-}
-
-spec fn covers(row: Row, date: Date) -> Bool {
-  any reading: Reading { says(row, reading) and reading.covers(date.day_number()) }
-}
-
-spec fn share_no_day(rows: [Row]) -> Bool {
-  every i in 0..rows.size {
-    every j in 0..i {
-      every date: Date { not (covers(rows[i], date) and covers(rows[j], date)) }
-    }
-  }
-}
-
-fn read_rain(rows: [Row]) -> RainRecord {
-  claim if succeeds { are_read_from(result.readings, rows) and share_no_day(rows) }
-
-  var lines = Map<Date, Int>(), covered = Map<Date, Int>(), readings = List<Reading>()
-  for at, row in rows {
-    invariant every reading in readings {
-      any done in rows { says(done, reading) }
-    }
-
-    invariant readings.size == rows[..at].count(done => done.is_filled("mm"))
-    invariant share_no_day(rows[..at])
-    invariant every done in rows[..at] {
-      every day: Date {
-        if covers(done, day) { covered.has(day) }
-      }
-    }
-
-    date = row.date()
-    if lines.get(date) is some(line) { fail row.error("{date} is already on line {line}") }
-    lines[date] = row.line
-    days = read_days(row)
-    if row.is_blank("mm") { continue }
-    amount = parse_measured_rain(row.text("mm")) else fail row.expected(
-      "mm",
-      "0 to 998.999 with up to 3 decimal places, or empty if it's missing",
-    )
-    reading = Reading { date, rain: amount, days }
-    prove every said: Reading {
-      if says(row, said) { said == reading }
-    }
-
-    cover_days(edit covered, row, reading)
-    readings.push(reading)
-  }
-
-  var record = RainRecord()
-  in_order = readings.sorted_by(each => each.date)
-  for at, reading in in_order {
-    invariant record.readings == in_order[..at]
-
-    if not record.add(reading) {
-      panic("the readings are sorted, and no two cover the same day")
-    }
-  }
-
-  record
-}
 
 fn no_such_field(row: Row, field: Field, date: Date) -> InputError {
   row.error("{field} isn't a field on {date}, according to changes.csv")

@@ -1,6 +1,5 @@
 import random
-import ./helpers { example_text, refusal }
-import ./records { load_replacing }
+import ./helpers { example_text, load_replacing, refusal }
 
 fn only_row(cells: Str) -> Row { Sheet.changes.rows("date,from,to\n{cells}\n")[0] }
 
