@@ -1,4 +1,5 @@
 import ./helpers { load_adding, refusal }
+import ./sheet { Sheet }
 
 test "a record can't name a field before it's made or after it ends" {
   expect refusal(() => load_adding(:treatments, "2026-12-16,Creek,Duramet"))
