@@ -1,4 +1,8 @@
 // Decides whether a sowing passes, from the treatments on its ground.
+//
+// The spec functions say what that means, in three steps: a label `allows` a crop on one soil after
+// one treatment, a sowing `is_clear_of` a treatment if that's so on each soil that it reached, and
+// it `passes` if it's clear of them all. `risks` works out the verdict, with its reasons.
 import time { Date }
 import ./fields { Change }
 import ./labels { Condition, Labels, Wait, is_applicable, is_met }
@@ -108,7 +112,12 @@ pub spec fn Farm.has_risks(self, sowing: Sowing, risks: [Risk]) -> Bool {
   }
 }
 
-fn Farm.exposed_soils(self, sowing: Sowing, patches: [Patch], treatment: Treatment) -> List<Soil> {
+pub fn Farm.exposed_soils(
+  self,
+  sowing: Sowing,
+  patches: [Patch],
+  treatment: Treatment,
+) -> List<Soil> {
   proved require @land.has_patches(sowing.plot, patches)
   claim every soil: Soil { result.has(soil) == @exposes(sowing, treatment, soil) }
 
@@ -194,98 +203,6 @@ pub fn Farm.risks(self, sowing: Sowing) -> List<Risk> {
 
   patches = @land.patches(sowing.plot)
   @treatments.filter_map(treatment => @risk(sowing, patches, treatment))
-}
-
-// Whether `dates` has the last day on which each product reached each soil of the sowing's ground.
-spec fn Farm.are_last_days(
-  self,
-  sowing: Sowing,
-  treatments: [Treatment],
-  dates: Map<(Product, Soil), Date>,
-) -> Bool {
-  are_real = every key, date in dates {
-    any treatment in treatments {
-      treatment.product == key.0 and treatment.date == date and @exposes(sowing, treatment, key.1)
-    }
-  }
-
-  are_real and every treatment in treatments {
-    every soil: Soil {
-      if @exposes(sowing, treatment, soil) {
-        dates.get((treatment.product, soil)) is some(last) and treatment.date <= last
-      }
-    }
-  }
-}
-
-fn Farm.last_days(self, sowing: Sowing) -> Map<(Product, Soil), Date> {
-  claim @are_last_days(sowing, @treatments, result)
-
-  patches = @land.patches(sowing.plot)
-  var dates = Map<(Product, Soil), Date>()
-  for at, treatment in @treatments {
-    invariant @are_last_days(sowing, @treatments[..at], dates)
-
-    spec before = dates
-    soils = @exposed_soils(sowing, patches, treatment)
-    for done, soil in soils {
-      invariant every key: (Product, Soil) {
-        dates.get(key)
-          == if key.0 == treatment.product and soils[..done].has(key.1) {
-            some(max(before.get(key) else treatment.date, treatment.date))
-          } else {
-            before.get(key)
-          }
-      }
-
-      edit last = dates.get_or_insert((treatment.product, soil), treatment.date)
-      last = max(last, treatment.date)
-    }
-  }
-
-  dates
-}
-
-// Whether the label covers this crop and soil, and each of its waits for them is over.
-fn Farm.is_ready(self, sowing: Sowing, product: Product, soil: Soil, treated: Date) -> Bool {
-  claim every treatment: Treatment {
-    if treatment.product == product and treatment.date == treated {
-      result == @allows(sowing, treatment, soil)
-    }
-  }
-
-  conditions =
-    @labels.for_crop(product, sowing.crop).filter(condition => condition.is_for_soil(soil))
-  not conditions.is_empty()
-    and conditions.all(condition => condition.wait(@rain, treated, sowing.date).is_over())
-}
-
-fn Farm.is_ready_after(self, sowing: Sowing, last_days: Map<(Product, Soil), Date>) -> Bool {
-  proved require @are_last_days(sowing, @treatments, last_days)
-  claim result == @passes(sowing)
-
-  // An earlier treatment has had as many months and as much rain, so only the last one can matter.
-  prove every earlier in @treatments {
-    every later in @treatments {
-      every soil: Soil {
-        if earlier.product == later.product
-            and earlier.date <= later.date
-            and @allows(sowing, later, soil) {
-          @allows(sowing, earlier, soil)
-        }
-      }
-    }
-  }
-
-  last_days.all(((product, soil), treated) => @is_ready(sowing, product, soil, treated))
-}
-
-// The crops that would pass in the sowing's field, on its date.
-pub fn Farm.passing_crops(self, sowing: Sowing) -> List<Crop> {
-  claim result == @crops.filter(crop => @passes(Sowing { ..sowing, crop }))
-
-  last_days = @last_days(sowing)
-  @crops.filter(crop => @is_ready_after(Sowing { ..sowing, crop }, last_days))
 }
 
 // Joining or splitting fields never clears a sowing that a treatment would have stopped on a part.

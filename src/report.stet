@@ -1,4 +1,5 @@
 // Words the result for the farmer.
+import ./alternatives { passing_crops }
 import ./check { Farm, Risk, Sowing, Treatment, Unmet }
 import ./names { Crop }
 import ./needs { Needs, Verdict, has_later_records }
@@ -149,7 +150,7 @@ fn advice(farm: Farm, sowing: Sowing, verdict: Verdict, past: PastYears) -> Text
     text += describe_outlook(prospects(farm, sowing, verdict.risks, past.starts), past.starts.size)
   }
 
-  text + describe_crops(farm.passing_crops(sowing))
+  text + describe_crops(passing_crops(farm, sowing))
 }
 
 fn describe_uncounted(sowing: Sowing, found: Uncounted) -> Text {
