@@ -136,12 +136,18 @@ pub fn Farm.exposed_soils(
   soils
 }
 
-fn Farm.unlabeled_soils(self, product: Product, crop: Crop, soils: [Soil]) -> List<Soil> {
-  conditions = @labels.for_crop(product, crop)
+fn unlabeled_soils(conditions: [read Condition], soils: [Soil]) -> List<Soil> {
   soils.filter(soil => not conditions.any(condition => condition.is_for_soil(soil)))
 }
 
-fn Farm.unmet_conditions(self, sowing: Sowing, treatment: Treatment, soils: [Soil]) -> List<Unmet> {
+fn Farm.unmet_conditions(
+  self,
+  sowing: Sowing,
+  treatment: Treatment,
+  conditions: [read Condition],
+  soils: [Soil],
+) -> List<Unmet> {
+  proved require @labels.are_for_crop(conditions, treatment.product, sowing.crop)
   claim every condition in @labels.rows {
     if soils.any(
       soil => is_applicable(condition, @labels.rows, treatment.product, sowing.crop, soil)
@@ -161,7 +167,6 @@ fn Farm.unmet_conditions(self, sowing: Sowing, treatment: Treatment, soils: [Soi
   }
 
   var found = List<Unmet>()
-  conditions = @labels.for_crop(treatment.product, sowing.crop)
   for at, condition in conditions {
     invariant every done in conditions[..at] {
       if soils.any(soil => done.is_for_soil(soil)) {
@@ -188,8 +193,17 @@ fn Farm.risk(self, sowing: Sowing, patches: [Patch], treatment: Treatment) -> Ri
   soils = @exposed_soils(sowing, patches, treatment)
   if soils.is_empty() { return none }
 
-  unmet = @unmet_conditions(sowing, treatment, soils)
-  unlabeled = @unlabeled_soils(treatment.product, sowing.crop, soils)
+  conditions = @labels.for_crop(treatment.product, sowing.crop)
+  unmet = @unmet_conditions(sowing, treatment, conditions, soils)
+  unlabeled = unlabeled_soils(conditions, soils)
+  prove every soil: Soil {
+    unlabeled.has(soil) == @is_unlabeled(sowing, treatment, soil)
+  }
+
+  prove every found in unmet { @must_meet(sowing, treatment, found.condition) }
+  prove unlabeled.is_empty() or @is_unlabeled(sowing, treatment, unlabeled[0])
+  prove unmet.is_empty() or @must_meet(sowing, treatment, unmet[0].condition)
+
   if unmet.is_empty() and unlabeled.is_empty() {
     none
   } else {

@@ -128,15 +128,25 @@ pub fn Labels.new(take rows: List<Condition>) -> Labels {
   Labels { rows, positions }
 }
 
-// The conditions that a crop has to meet after this product, on one soil or another, in order.
-pub fn Labels.for_crop(self, product: Product, crop: Crop) -> List<read Condition> {
-  from self
-  claim every condition: Condition {
+// Whether, on each soil, the conditions in `found` that are for it are just the rows that apply.
+pub spec fn Labels.are_for_crop(
+  self,
+  found: [read Condition],
+  product: Product,
+  crop: Crop,
+) -> Bool {
+  every condition: Condition {
     every soil: Soil {
-      (result.has(condition) and condition.is_for_soil(soil))
+      (found.has(condition) and condition.is_for_soil(soil))
         == (@rows.has(condition) and is_applicable(condition, @rows, product, crop, soil))
     }
   }
+}
+
+// The conditions that a crop has to meet after this product, on one soil or another, in order.
+pub fn Labels.for_crop(self, product: Product, crop: Crop) -> List<read Condition> {
+  from self
+  claim @are_for_crop(result, product, crop)
 
   topic: Topic = if @positions.has((product, crop)) { (product, crop) } else { (product, none) }
   listed = @positions.get(topic) else return []
