@@ -6,6 +6,7 @@ import ./check { Farm, Risk, Sowing, Unmet }
 import ./labels { Condition, have_months_passed }
 import ./needs { has_later_records, unmet_conditions_are_listed }
 import ./names { Soil }
+import ./past { first_unrecorded }
 import ./rain {
   Millimeters, RainRecord, Reading, counted_rain, counted_rain_by_number, rain_within,
 }
@@ -48,8 +49,8 @@ spec fn would_be_over(farm: Farm, sowing: Sowing, year: Date, day: Date) -> Bool
 // How many days later each reading falls, when the record is laid from `year` over the days that
 // aren't recorded yet.
 fn shift(record: RainRecord, year: Date) -> Int {
-  last = record.readings.last() else return 0
-  time.days_between(year, last.date) + 1
+  unrecorded = first_unrecorded(record) else return 0
+  unrecorded.day_number() - year.day_number()
 }
 
 // The first date on which a treatment has had the rain that it needs, in the year with this start.

@@ -3,6 +3,16 @@ import ./helpers { day, rain_record, record_of_totals }
 // The past years of a record that has a reading on each of these days.
 fn past_of(dates: [Str]) -> PastYears { PastYears(rain_record(dates.map(date => (date, 0)))) }
 
+test "the first unrecorded day is written like any date, even in the year 10000" {
+  (last_read, next) = each(
+    ("0987-03-04", "0987-03-05"),
+    ("2028-02-28", "2028-02-29"),
+    ("2026-12-31", "2027-01-01"),
+    ("9999-12-31", "10000-01-01"),
+  )
+  expect first_unrecorded(rain_record([(last_read, 0)])).map(found => "{found}") == next
+}
+
 test "years run back from the day after the last reading" {
   expect past_of(["2025-01-08", "2026-01-07", "2026-01-08", "2027-01-07"])
     == PastYears { starts: [day("2026-01-08"), day("2025-01-08")], missing: 726 }

@@ -4,7 +4,7 @@ import ./check { Farm, Risk, Sowing, Treatment, Unmet }
 import ./names { Crop }
 import ./needs { Needs, Verdict, has_later_records }
 import ./outlook { Prospect, prospects }
-import ./past { PastYears }
+import ./past { PastYears, first_unrecorded }
 import ./rain { Millimeters, RainRecord, Reading, UnreadDays }
 import ./uncounted { Uncounted }
 
@@ -62,8 +62,7 @@ fn last_line(record: RainRecord, past: PastYears?, is_outlook_due: Bool) -> Text
 
 fn describe_past(record: RainRecord, past: PastYears) -> Text {
   if past.starts.is_empty() { return "No outlook: rain.csv covers less than a year.\n" }
-  last_read = record.readings[record.readings.size - 1].date
-  first_filled = last_read.plus_days(1).map(date => "{date}") else "10000-01-01"
+  first_filled = first_unrecorded(record) else panic("a past year has a reading")
   var text = "The outlook fills the days from {first_filled}"
   text += " with the rain of {past.starts.size.with_noun("past year")}"
   if past.missing > 0 { text += ", {past.missing.with_noun("reading")} missing" }
