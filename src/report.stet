@@ -1,72 +1,59 @@
 // Words the result for the farmer.
-import ./alternatives { passing_crops }
+import ./advice { describe_advice, describe_past, is_due_outlook }
 import ./check { Farm, Risk, Sowing, Treatment, Unmet }
-import ./names { Crop }
 import ./needs { Needs, Verdict, has_later_records }
-import ./outlook { Prospect, prospects }
-import ./past { PastYears, first_unrecorded }
-import ./rain { Millimeters, RainRecord, Reading, UnreadDays }
+import ./past { PastYears }
+import ./rain { Millimeters, Reading, UnreadDays }
 import ./uncounted { Uncounted }
 
 pub data Report { text: Text, all_pass: Bool }
+
+// All that the report says of one sowing. `entry` isn't told of advice, so advice only adds to it.
+spec fn lines_about(farm: Farm, sowing: Sowing, with_advice: Bool) -> [u8] {
+  plain = entry(farm, sowing)
+  if with_advice and not farm.passes(sowing) {
+    plain.text + describe_advice(farm, sowing, plain.verdict, PastYears(farm.rain)) + plain.warning
+  } else {
+    plain.text + plain.warning
+  }
+}
 
 pub fn Report.new(farm: Farm, plan: [Sowing], with_advice: Bool) -> Report {
   claim result.all_pass == every sowing in plan { farm.passes(sowing) }
 
   // Each sowing has its entry, in the plan's order, and the summary counts those that don't pass.
-  // Neither is given the past years, so advice only adds to them.
-  spec years = past_to_try(farm, with_advice)
+  spec has_outlook =
+    with_advice and plan.any(sowing => is_due_outlook(entry(farm, sowing).verdict.needs))
   claim result.text
-    == plan.flat_map(sowing => advised(farm, sowing, entry(farm, sowing), years).bytes)
+    == plan.flat_map(sowing => lines_about(farm, sowing, with_advice))
       + summary(plan.count(sowing => not farm.passes(sowing)), plan.size)
-      + last_line(
-        farm.rain,
-        years,
-        plan.any(sowing => is_due_outlook(entry(farm, sowing).verdict.needs)),
-      )
+      + if has_outlook { describe_past(farm.rain, PastYears(farm.rain)) } else { "" }
 
-  past = past_to_try(farm, with_advice)
+  past = PastYears(farm.rain)
   var text = "", risky_count = 0, is_any_due = false
   for at, sowing in plan {
-    invariant text
-      == plan[..at].flat_map(done => advised(farm, done, entry(farm, done), past).bytes)
+    invariant text == plan[..at].flat_map(done => lines_about(farm, done, with_advice))
     invariant risky_count == plan[..at].count(done => not farm.passes(done))
     invariant is_any_due == plan[..at].any(done => is_due_outlook(entry(farm, done).verdict.needs))
 
     checked = entry(farm, sowing)
-    if not checked.verdict.risks.is_empty() { risky_count += 1 }
+    is_risky = not checked.verdict.risks.is_empty()
+    if is_risky { risky_count += 1 }
     if is_due_outlook(checked.verdict.needs) { is_any_due = true }
-    text += advised(farm, sowing, checked, past)
+
+    text += checked.text
+    if with_advice and is_risky { text += describe_advice(farm, sowing, checked.verdict, past) }
+    text += checked.warning
   }
 
-  text += summary(risky_count, plan.size) + last_line(farm.rain, past, is_any_due)
+  text += summary(risky_count, plan.size)
+  if with_advice and is_any_due { text += describe_past(farm.rain, past) }
   Report { text, all_pass: risky_count == 0 }
-}
-
-fn past_to_try(farm: Farm, with_advice: Bool) -> PastYears? {
-  claim (result is none) == not with_advice
-
-  if with_advice { PastYears(farm.rain) } else { none }
 }
 
 fn summary(risky_count: Int, total: Int) -> Text {
   if total == 0 { return "The plan has no sowings.\n" }
   "\n{total.with_noun("sowing")} checked: {risky_count.with_commas()} risky, {(total - risky_count).with_commas()} ok.\n"
-}
-
-fn last_line(record: RainRecord, past: PastYears?, is_outlook_due: Bool) -> Text {
-  claim if past is none or not is_outlook_due { result.is_empty() }
-
-  if is_outlook_due and past is some(years) { describe_past(record, years) } else { "" }
-}
-
-fn describe_past(record: RainRecord, past: PastYears) -> Text {
-  if past.starts.is_empty() { return "No outlook: rain.csv covers less than a year.\n" }
-  first_filled = first_unrecorded(record) else panic("a past year has a reading")
-  var text = "The outlook fills the days from {first_filled}"
-  text += " with the rain of {past.starts.size.with_noun("past year")}"
-  if past.missing > 0 { text += ", {past.missing.with_noun("reading")} missing" }
-  text + ".\n"
 }
 
 const recheck_warning =
@@ -122,36 +109,6 @@ fn entry(farm: Farm, sowing: Sowing) -> Entry {
   Entry { text, warning: if verdict.must_recheck { recheck_warning } else { "" }, verdict }
 }
 
-// The whole entry, with advice if the sowing is risky. `past` is none unless that was asked for.
-fn advised(farm: Farm, sowing: Sowing, plain: Entry, past: PastYears?) -> Text {
-  proved require farm.has_risks(sowing, plain.verdict.risks)
-  claim if past is none or farm.passes(sowing) { result == plain.text + plain.warning }
-  claim if past is some(years) and not farm.passes(sowing) {
-    result == plain.text + advice(farm, sowing, plain.verdict, years) + plain.warning
-  }
-
-  var text = copy plain.text
-  if past is some(years) and not plain.verdict.risks.is_empty() {
-    text += advice(farm, sowing, plain.verdict, years)
-  }
-
-  text + plain.warning
-}
-
-// While a label condition is missing, no rain would make the sowing pass.
-fn is_due_outlook(needs: Needs) -> Bool { needs.rain_left > 0 and not needs.lacks_label }
-
-fn advice(farm: Farm, sowing: Sowing, verdict: Verdict, past: PastYears) -> Text {
-  proved require farm.has_risks(sowing, verdict.risks)
-
-  var text = ""
-  if is_due_outlook(verdict.needs) {
-    text += describe_outlook(prospects(farm, sowing, verdict.risks, past.starts), past.starts.size)
-  }
-
-  text + describe_crops(passing_crops(farm, sowing))
-}
-
 fn describe_uncounted(sowing: Sowing, found: Uncounted) -> Text {
   claim result.is_empty() == (found.treatments.is_empty() and found.next_change is none)
 
@@ -187,21 +144,6 @@ fn describe_risks(farm: Farm, sowing: Sowing, risks: [Risk]) -> Text {
   }
 
   text
-}
-
-fn describe_outlook(lines: [Prospect], year_count: Int) -> Text {
-  var text = ""
-  for line in lines {
-    text += "  outlook: the wait would be over by {line.date}"
-    text += " in {line.years.with_commas()} of {year_count.with_noun("past year")}\n"
-  }
-
-  text
-}
-
-fn describe_crops(crops: [Crop]) -> Text {
-  if crops.is_empty() { return "  no other crop passes here on that date\n" }
-  "  could sow instead: {crops.map(crop => Text(crop)).join("; ")}\n"
 }
 
 // Puts "and" between two phrases, unless one is empty.
