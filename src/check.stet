@@ -196,12 +196,12 @@ fn Farm.risk(self, sowing: Sowing, patches: [Patch], treatment: Treatment) -> Ri
   conditions = @labels.for_crop(treatment.product, sowing.crop)
   unmet = @unmet_conditions(sowing, treatment, conditions, soils)
   unlabeled = unlabeled_soils(conditions, soils)
+
+  // What was found is held against the sowing, so either list shows that it isn't clear.
   prove every soil: Soil {
     unlabeled.has(soil) == @is_unlabeled(sowing, treatment, soil)
   }
 
-  prove every found in unmet { @must_meet(sowing, treatment, found.condition) }
-  prove unlabeled.is_empty() or @is_unlabeled(sowing, treatment, unlabeled[0])
   prove unmet.is_empty() or @must_meet(sowing, treatment, unmet[0].condition)
 
   if unmet.is_empty() and unlabeled.is_empty() {

@@ -7,9 +7,7 @@ import ./labels { Condition, have_months_passed }
 import ./needs { has_later_records, unmet_conditions_are_listed }
 import ./names { Soil }
 import ./past { first_unrecorded }
-import ./rain {
-  Millimeters, RainRecord, Reading, counted_rain, counted_rain_by_number, rain_within,
-}
+import ./rain { Millimeters, RainRecord, Reading, counted_rain, rain_within }
 
 // The rain that counts toward a wait from the unrecorded days, when the record is laid over them
 // from the day `year` on. That day falls on the one after the last reading. A total is laid as one
@@ -76,7 +74,7 @@ fn rain_date(record: RainRecord, year: Date, treated: Date, needed: Millimeters)
       and (laid_rain(record.readings, year, treated, day) == 0
         or every reading in record.readings { reading.date.day_number() < day.day_number() })
   } by {
-    counted_rain_by_number(record.readings, treated, from, day)
+    real_rain_by_number(record.readings, treated, from, day)
   }
 
   rest = needed - record.rain_from(from)

@@ -114,7 +114,6 @@ pub fn RainRecord.rain_between(self, treated: Date, sown: Date) -> Millimeters {
 
   (start, end) = @positions_between(treated, sown)
   spec from = @counts_from(treated)
-  proof counted_rain_by_number(@readings, treated, from, sown)
   proof rain_within_is_a_difference(@readings, from, sown.day_number(), start, end)
   @running_rain[end] - @running_rain[start]
 }

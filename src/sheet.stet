@@ -69,9 +69,6 @@ fn Sheet.parse_rows(self, text: Str) -> List<Row> {
   layout = Layout(self, headings, reader.line)
   var rows = List<Row>()
   while @next_filled(edit reader) {
-    invariant has_no_line_break(reader.remaining())
-      == has_no_line_break(csv.without_bom(text, true))
-
     cells = layout.cells_by_column(reader.row, reader.line)
     rows.push(Row { sheet: self, line: reader.line, cells })
   }

@@ -1,6 +1,14 @@
 // The lemmas that only this module's proofs use.
 part of outlook
 
+proof fn real_rain_by_number(readings: [Reading], treated: Date, from: Int, day: Date) {
+  require every reading in readings {
+    (reading.date.day_number() >= from) == (reading.first_day() > treated.day_number())
+  }
+
+  claim counted_rain(readings, treated, day) == rain_within(readings, from, day.day_number())
+}
+
 spec fn would_meet_all(
   readings: [Reading],
   year: Date,

@@ -1,4 +1,4 @@
-// The lemmas that the proofs about rain use.
+// The lemmas that only this module's proofs use.
 part of rain
 
 spec fn count_before(readings: [Reading], day: Int) -> Int {
@@ -12,14 +12,6 @@ spec fn count_before(readings: [Reading], day: Int) -> Int {
   } else {
     count_before(readings[..readings.size - 1], day)
   }
-}
-
-pub proof fn counted_rain_by_number(readings: [Reading], treated: Date, from: Int, day: Date) {
-  require every reading in readings {
-    (reading.date.day_number() >= from) == (reading.first_day() > treated.day_number())
-  }
-
-  claim counted_rain(readings, treated, day) == rain_within(readings, from, day.day_number())
 }
 
 proof fn rain_within_is_a_difference(
