@@ -17,9 +17,8 @@
 9. If a past year's rain came again just as it was laid, the wait would be over on that year's
    date, and no sooner. For rules 1 and 2, laid rain is new rain on the day that it's laid on.
 10. A crop is offered exactly when planning it there on that date would give "ok".
-11. Records never get a report if a column could hide one of them. That's a numbered copy of one of
-    a file's own columns, or in rain.csv and labels.csv, any extra column with anything in it,
-    except `notes`.
+11. Records never get a report if a file has a numbered copy of one of its own columns, or if
+    rain.csv or labels.csv has an extra column with anything in it, other than `notes`.
 12. Records with a line break inside a cell or heading never get a report.
 13. The program never looks at today's date, so the same records always give the same report.
 
@@ -36,8 +35,7 @@
 - A field can be in only one change a day.
 
 ### Labels
-- One rain gauge covers the farm, and a label has one rate. A product whose wait depends on its rate
-  takes a name for each rate.
+- A crop that a label names for some soils doesn't fall under `other` on the remaining soils.
 - Months are whole. A month from the 31st ends on the next month's last day, if that one is shorter.
 - A soil or a crop can't be called `any` or `other`.
 - The refusal of any unknown crop in labels.csv says that a group must be written out crop by crop.
